@@ -154,3 +154,44 @@ pub fn Tape.contents(self) -> List<Symbol> {
   prove @holds(symbols, start)
   symbols
 }
+
+// Whether two tapes look the same from their heads, for so many cells on each side. A reach of none
+// has no end.
+pub fn Tape.looks_like(self, other: Tape, left_reach: Int?, right_reach: Int?) -> Bool {
+  claim if result {
+    every cell: Cell {
+      if is_within(@head - cell.position, left_reach)
+          and is_within(cell.position - @head, right_reach) {
+        other.symbol(cell.position + other.head - @head) == @symbol(cell.position)
+      }
+    }
+  }
+
+  if @under_head != other.under_head { return false }
+
+  // Sizes settle nearly every comparison, which keeps a search of a long run from being quadratic.
+  if left_reach is none and @left.size != other.left.size { return false }
+  if right_reach is none and @right.size != other.right.size { return false }
+  sides_agree(@left, other.left, left_reach) and sides_agree(@right, other.right, right_reach)
+}
+
+pub spec fn is_within(distance: Int, reach: Int?) -> Bool {
+  if reach is some(limit) { distance <= limit } else { true }
+}
+
+fn sides_agree(one: [Symbol], other: [Symbol], reach: Int?) -> Bool {
+  claim if result {
+    every distance in 1..=max(one.size, other.size) {
+      if is_within(distance, reach) { at_distance(one, distance) == at_distance(other, distance) }
+    }
+  }
+
+  limit = reach else return one == other
+  for distance in 1..limit + 1 {
+    if (one.get(one.size - distance) else blank) != (other.get(other.size - distance) else blank) {
+      return false
+    }
+  }
+
+  true
+}
