@@ -8,7 +8,7 @@
 ## Rules that must always hold
 1. My machine does exactly what my table says, one rule for each step.
 2. A machine that would stop is never called endless. It's called endless only when a configuration repeats exactly, or it provably marches off over blank tape.
-3. A run that reaches the step limit is undecided. It neither passes nor fails.
+3. Any other run that is still going at the step limit is undecided. It neither passes nor fails.
 4. Rewinding restores the tape, the head and the state exactly.
 5. An example passes only when its run ends the way that I said it would.
 6. The lists of missing and unused rules leave none out, and name none wrongly.

@@ -1,17 +1,7 @@
-import ./helpers { plain_history, random_setup }
-import ./machine { Machine, Rule }
-import ./tape { Move }
+import ./helpers { plain_history, random_setup, short_setup }
 
-// Each rule is five characters: the state, what it reads and writes, the move and the next state.
 fn cycle_after(steps: Size, rules: Str, input: Str = "") -> Cycle? {
-  var machine = Machine.new("a")
-  for word in rules.words() {
-    [state, reads, writes, letter, next] = word.char_list() else panic("{word} isn't a rule")
-    move = Move.all.first_where(each => each.letter == "{letter}") else panic("{word} has no move")
-    machine.set(Rule { state: "{state}", reads, writes, move, next: "{next}" })
-  }
-
-  var run = Run.new(Setup { machine, input: input.char_list() })
+  var run = Run.new(short_setup(rules, input))
   run.seek(steps)
   find(run)
 }

@@ -1,4 +1,4 @@
-// Small machines for generated tests, and a plain simulator to compare the real one with.
+// Small machines for tests, and a plain simulator to compare the real one with.
 import random
 import ./machine { Machine, Rule }
 import ./setup { Setup }
@@ -6,6 +6,18 @@ import ./tape { Move }
 
 const states = ["a", "b", "c", "d"]
 const symbols: [Char; 3] = ['_', '1', '2']
+
+// Each rule is five characters: the state, what it reads and writes, the move and the next state.
+pub fn short_setup(rules: Str, input: Str = "") -> Setup {
+  var machine = Machine.new("a")
+  for word in rules.words() {
+    [state, reads, writes, letter, next] = word.char_list() else panic("{word} isn't a rule")
+    move = Move.all.first_where(each => each.letter == "{letter}") else panic("{word} has no move")
+    machine.set(Rule { state: "{state}", reads, writes, move, next: "{next}" })
+  }
+
+  Setup { machine, input: input.char_list() }
+}
 
 // Most of its table is filled in, so that many of its runs are long.
 pub fn random_setup(seed: u64) -> Setup {

@@ -1,6 +1,6 @@
 // What it means to run a machine, as a textbook would define it. The definition is never run. The
 // claims of the other modules are stated in its terms.
-import ./machine { Machine, State }
+import ./machine { Machine, State, is_final }
 import ./tape { Cell, Symbol, Tape, blank }
 
 // A machine, and the tape that it starts on.
@@ -10,7 +10,9 @@ pub data Setup { machine: Machine, input: List<Symbol> }
 // stopped, and nothing changes again.
 pub spec fn Setup.rule_after(self, steps: Int) -> Size? {
   decreases (max(steps, 0), 1)
-  claim if result is some(index) { index < @machine.rules.size }
+  claim if result is some(index) {
+    index < @machine.rules.size and not is_final(@state_after(steps))
+  }
 
   state = @state_after(steps)
   symbol = @symbol_after(steps, @head_after(steps))

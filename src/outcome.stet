@@ -1,0 +1,77 @@
+// Runs a machine until its fate is known, or it reaches the step limit.
+import ./cycle { Cycle, goes_on_forever }
+import ./machine { State, Stop, is_final }
+import ./run { Run }
+import ./setup { Setup }
+import ./tape { Tape }
+
+// Every example is run again after each edit, while the screen waits.
+pub const max_step_limit = 1_000_000
+
+pub type StepLimit = Int where 1 <= it <= max_step_limit
+
+pub type Ending =
+  | stopped(Stop)
+  | stuck  // The table has no rule for its state and symbol.
+  | endless(Cycle)
+  | undecided
+
+// `state` and `tape` are the last ones, and `used_rules` has the index of each rule that was
+// applied.
+pub data Outcome { ending: Ending, steps: Size, state: State, tape: Tape, used_rules: Set<Size> }
+
+// Whether the outcome tells the truth about this machine and input.
+pub spec fn Outcome.is_true_of(self, setup: Setup, limit: Int) -> Bool {
+  has_stopped = setup.rule_after(@steps) is none
+  is_ending_true = match @ending {
+    :stopped(stop) => has_stopped and @state == stop.name
+    :stuck => has_stopped and not is_final(@state)
+    :endless(lap) => goes_on_forever(setup, lap)
+    :undecided => not has_stopped and @steps == limit
+  }
+
+  is_ending_true
+    and @steps <= limit
+    and setup.reaches(@steps, @state, @tape)
+    and every step in 0..@steps {
+      setup.rule_after(step) is some(index) and @used_rules.has(index)
+    }
+    and every index in @used_rules {
+      any step in 0..@steps { setup.rule_after(step) == some(index) }
+    }
+}
+
+pub fn Outcome.of(take setup: Setup, limit: StepLimit) -> Outcome {
+  claim result.is_true_of(setup, limit)
+
+  // A machine that stops, however late, is never called endless.
+  claim if result.ending is :endless(_) {
+    every time: cycle.Time {
+      time.steps < 0 or not is_final(setup.state_after(time.steps))
+    }
+  }
+
+  var run = Run.new(setup)
+  ending = run_to_end(edit run, limit)
+  Outcome {
+    ending,
+    steps: run.steps(),
+    state: run.state(),
+    tape: run.tape,
+    used_rules: Set.of(run.history),
+  }
+}
+
+// A search for a cycle rewinds the whole run, so the run doubles in length between searches. None
+// is missed that way, since a machine that has entered a cycle is still in it at every later step.
+fn run_to_end(edit run: Run, limit: StepLimit) -> Ending {
+  loop {
+    run.seek(min(2 * run.steps() + 1, limit))
+    if run.active_rule() is none {
+      return :stopped(Stop.from_name(run.state()) else return :stuck)
+    }
+
+    if cycle.find(run) is some(lap) { return :endless(lap) }
+    if run.steps() == limit { return :undecided }
+  }
+}
