@@ -1,0 +1,53 @@
+// All that the student writes.
+import ./example { Example }
+import ./machine { Machine, State, is_final }
+import ./outcome { StepLimit }
+import ./setup { Setup }
+import ./tape { Symbol, blank }
+
+pub data Bench { machine: Machine, examples: List<Example> = [], step_limit: StepLimit = 10_000 }
+
+pub fn Bench.new() -> Bench { Bench { machine: Machine.new("start") } }
+
+pub fn Bench.setup(self, example: Example) -> Setup {
+  Setup { machine: @machine, input: example.input }
+}
+
+// The rows of the table: each state that's named anywhere, apart from the final ones.
+pub fn Bench.states(self) -> List<State> {
+  claim every state: State {
+    result.has(state)
+      == (not is_final(state)
+        and (state == @machine.start
+          or any rule in @machine.rules { state == rule.state or state == rule.next }))
+  }
+
+  var named = Set.of(@machine.rules.map(rule => rule.state))
+  named.add(@machine.start)
+  named.extend(@machine.rules.map(rule => rule.next))
+  named.keys().filter(state => not is_final(state))
+}
+
+// The columns of the table: each symbol that's in a rule or an input, and then the blank.
+pub fn Bench.symbols(self) -> List<Symbol> {
+  claim every symbol: Symbol {
+    result.has(symbol)
+      == (symbol == blank
+        or any rule in @machine.rules { symbol == rule.reads or symbol == rule.writes }
+        or any example in @examples { example.input.has(symbol) })
+  }
+
+  var named = Set.of([blank])
+  for index, example in @examples {
+    invariant every symbol: Symbol {
+      named.has(symbol)
+        == (symbol == blank or any done in 0..index { @examples[done].input.has(symbol) })
+    }
+
+    named.extend(example.input)
+  }
+
+  named.extend(@machine.rules.map(rule => rule.reads))
+  named.extend(@machine.rules.map(rule => rule.writes))
+  named.keys().sorted_by(symbol => (symbol == blank, symbol))
+}

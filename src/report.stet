@@ -1,0 +1,89 @@
+// What the bench finds when it runs every example.
+import ./bench { Bench }
+import ./machine { Machine, State }
+import ./outcome { Outcome }
+import ./tape { Symbol }
+
+// A place in the table, where one rule can go.
+pub data Slot { state: State, symbol: Symbol }
+
+pub type Report {
+  pub readonly bench: Bench,
+  pub readonly states: List<State>,
+  pub readonly symbols: List<Symbol>,
+  pub readonly outcomes: List<Outcome>,
+  pub readonly missing: List<Slot>,
+  pub readonly unused: List<Size>,
+}
+  claim @states == @bench.states() and @symbols == @bench.symbols()
+
+  // **Never stale.** Each outcome is true of the bench as it is now.
+  claim @outcomes.size == @bench.examples.size
+  claim every index, outcome in @outcomes {
+    outcome.is_true_of(@bench.setup(@bench.examples[index]), @bench.step_limit)
+  }
+
+  // **Missing rules.** These are just the places in the table that are empty.
+  claim every slot: Slot {
+    @missing.has(slot)
+      == (@states.has(slot.state) and @symbols.has(slot.symbol) and is_empty(@bench.machine, slot))
+  }
+
+  // **Unused rules.** These are the indexes of just the rules that no example applied.
+  claim every index: Size {
+    @unused.has(index)
+      == (index < @bench.machine.rules.size
+        and every outcome in @outcomes { not outcome.used_rules.has(index) })
+  }
+
+spec fn is_empty(machine: Machine, slot: Slot) -> Bool {
+  every rule in machine.rules { rule.state != slot.state or rule.reads != slot.symbol }
+}
+
+pub fn Report.of(take bench: Bench) -> Report {
+  claim result.bench == bench
+
+  states = bench.states()
+  symbols = bench.symbols()
+  outcomes = bench.examples.map(example => Outcome.of(bench.setup(example), bench.step_limit))
+
+  // A rule that an example needed matters more than one that may never be reached.
+  missing =
+    empty_slots(bench.machine, states, symbols).sorted_by(slot => -stuck_count(outcomes, slot))
+  unused = unused_rules(bench.machine, outcomes)
+  Report { bench, states, symbols, outcomes, missing, unused }
+}
+
+fn empty_slots(machine: Machine, states: [State], symbols: [Symbol]) -> List<Slot> {
+  claim every slot: Slot {
+    result.has(slot)
+      == (states.has(slot.state) and symbols.has(slot.symbol) and is_empty(machine, slot))
+  }
+
+  var slots = List<Slot>()
+  for state in states {
+    for symbol in symbols {
+      if machine.find(state, symbol) is none { slots.push(Slot { state, symbol }) }
+    }
+  }
+
+  slots
+}
+
+fn unused_rules(machine: Machine, outcomes: [Outcome]) -> List<Size> {
+  var unused = List<Size>()
+  for index in 0..machine.rules.size {
+    if not outcomes.any(outcome => outcome.used_rules.has(index)) { unused.push(index) }
+  }
+
+  unused
+}
+
+// How many of the runs got stuck for want of a rule in this slot.
+pub fn stuck_count(outcomes: [Outcome], slot: Slot) -> Size {
+  outcomes.count(
+    outcome => outcome.ending is :stuck
+      and outcome.state == slot.state
+      and outcome.tape.under_head == slot.symbol
+  )
+}
