@@ -1,0 +1,110 @@
+// How rules and examples are written, both at a prompt and in a bench's file.
+import extra/tui
+import ./example { Example, Expectation }
+import ./machine { Rule, State, Stop, is_final }
+import ./outcome { StepLimit, max_step_limit }
+import ./tape { Move, Symbol, blank }
+
+pub data Mistake { message: Text }
+
+// Reads a rule such as "carry 1 -> 0 L carry".
+pub fn parse_rule(text: Str) -> Rule {
+  [state, reads, "->", writes, move, next] = text.words().list() else fail Mistake {
+    message: "Write STATE READ -> WRITE MOVE NEXT, as in: carry 1 -> 0 L carry",
+  }
+
+  Rule {
+    state: parse_working_state(state),
+    reads: parse_symbol(reads),
+    writes: parse_symbol(writes),
+    move: parse_move(move),
+    next: parse_state(next),
+  }
+}
+
+pub fn rule_text(rule: Rule) -> Text { "{rule.state} {rule.reads} -> {action_text(rule)}" }
+
+pub fn action_text(rule: Rule) -> Text { "{rule.writes} {rule.move.letter} {rule.next}" }
+
+// Reads an example such as "1011 -> halt 1100".
+pub fn parse_example(text: Str) -> Example {
+  match text.words().list() {
+    [input, "->", "endless"] => Example { input: parse_tape(input), expected: :endless }
+    [input, "->", stop] => Example {
+      input: parse_tape(input),
+      expected: :stops(parse_stop(stop), none),
+    }
+    [input, "->", stop, output] if stop != "endless" => Example {
+      input: parse_tape(input),
+      expected: :stops(parse_stop(stop), parse_tape(output)),
+    }
+    else => fail Mistake { message: "Write TAPE -> RESULT, as in: 1011 -> halt 1100" }
+  }
+}
+
+pub fn example_text(example: Example) -> Text {
+  "{tape_text(example.input)} -> {expectation_text(example.expected)}"
+}
+
+pub fn expectation_text(expected: Expectation) -> Text {
+  match expected {
+    :stops(stop, none) => "{stop.name}"
+    :stops(stop, some(output)) => "{stop.name} {tape_text(output)}"
+    :endless => "endless"
+  }
+}
+
+pub fn tape_text(symbols: [Symbol]) -> Text {
+  if symbols.is_empty() { "{blank}" } else { Text.from_chars(symbols) }
+}
+
+pub fn parse_step_limit(text: Str) -> StepLimit {
+  if text.trim().replace(",", "").to_int() is some(number) and StepLimit.of(number) is some(limit) {
+    return limit
+  }
+
+  fail Mistake { message: "The step limit is a number from 1 to {max_step_limit.with_commas()}." }
+}
+
+pub fn parse_working_state(word: Str) -> State {
+  if is_final(word) {
+    fail Mistake { message: "{word} is a final state, so it has no rules." }
+  }
+
+  parse_state(word)
+}
+
+fn parse_state(word: Str) -> State {
+  if not word.char_list().all(is_visible) {
+    fail Mistake { message: "A state's name can only have visible characters." }
+  }
+
+  word
+}
+
+fn parse_stop(word: Str) -> Stop {
+  Stop.from_name(word)
+    else fail Mistake { message: "A result begins with accept, reject, halt or endless." }
+}
+
+fn parse_move(word: Str) -> Move {
+  Move.all.first_where(move => word.equals_no_case_ascii(move.letter))
+    else fail Mistake { message: "A move is L (left), R (right) or S (stay)." }
+}
+
+fn parse_symbol(word: Str) -> Symbol {
+  [symbol] = parse_tape(word) else fail Mistake { message: "A symbol is one character." }
+  symbol
+}
+
+// Tapes are stacked on the screen, so their cells have to line up.
+fn parse_tape(word: Str) -> List<Symbol> {
+  symbols = word.char_list()
+  if not symbols.all(symbol => is_visible(symbol) and tui.display_width("{symbol}") == 1) {
+    fail Mistake { message: "A symbol has to be visible, and one column wide." }
+  }
+
+  symbols
+}
+
+fn is_visible(char: Char) -> Bool { not char.is_space() and not char.is_unsafe_to_print() }

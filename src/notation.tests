@@ -1,0 +1,40 @@
+fn rule_mistake(text: Str) -> Text {
+  _ = parse_rule(text) catch mistake { return mistake.message }
+  ""
+}
+
+test "a rule is read however it's spaced, and written tidily" {
+  rule = parse_rule("  carry  1 ->\t# l done ")
+  expect rule == Rule { state: "carry", reads: '1', writes: '#', move: :left, next: "done" }
+  expect rule_text(rule) == "carry 1 -> # L done"
+}
+
+test "names and symbols needn't be ASCII" {
+  expect rule_text(parse_rule("q₀ ▷ -> é S accept")) == "q₀ ▷ -> é S accept"
+}
+
+test "a mistake in a rule is explained" {
+  expect rule_mistake(each("", "a 1 ->", "a 1 0 L a", "a 1 -> 0 L a b")).starts_with("Write STATE")
+  expect rule_mistake("a 11 -> 0 L a") == "A symbol is one character."
+  expect rule_mistake("a 1 -> 0 up a").starts_with("A move is")
+  expect rule_mistake("halt 1 -> 0 L a") == "halt is a final state, so it has no rules."
+  expect rule_mistake("a 1 -> 0 L \x1b[2J").contains("visible")
+  expect rule_mistake(each("a 字 -> 0 L a", "a 1 -> \x07 L a")).contains("one column")
+}
+
+test "each kind of example reads back as it was written" {
+  text = each("ab -> accept", "_ -> reject", "1 -> halt _", "1_1 -> halt 11", "-> -> endless")
+  expect example_text(parse_example(text)) == text
+}
+
+test "a misspelled result isn't taken for a tape" {
+  text = each("1 -> acept", "1 -> 10", "1 -> endless 1", "1 accept", "-> accept", "1 -> halt 1 1")
+  expect parse_example(text) fails Mistake { .. }
+}
+
+test "a step limit is checked" {
+  expect parse_step_limit(" 1 ") == 1 and parse_step_limit("1,000,000") == 1_000_000
+  expect parse_step_limit(
+    each("", "0", "-5", "1000001", "99999999999999999999", "ten")
+  ) fails Mistake { .. }
+}
