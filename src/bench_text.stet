@@ -1,0 +1,57 @@
+// A bench as the text of its file, which has a line for each setting, rule and example.
+import ./bench { Bench }
+import ./machine { State }
+import ./notation { Mistake }
+import ./outcome { StepLimit }
+
+pub data BadLine { number: Int, message: Text }
+
+pub fn format(bench: Bench) -> Text {
+  var text = "start {bench.machine.start}\nlimit {bench.step_limit}\n\n"
+  for rule in bench.machine.rules { text.add("rule {notation.rule_text(rule)}\n") }
+  text.add("\n")
+  for example in bench.examples { text.add("example {notation.example_text(example)}\n") }
+  text
+}
+
+// With no `start` line, the machine starts in the state of the first rule.
+pub fn parse(text: Str) -> Bench {
+  var draft = Draft { bench: Bench.new() }
+  for index, line in text.trim_prefix("\u{feff}").lines() {
+    draft.add_line(line) catch mistake {
+      fail BadLine { number: index + 1, message: mistake.message }
+    }
+  }
+
+  var bench = take draft.bench
+  if (draft.start else bench.machine.rules.first()?.state) is some(start) {
+    bench.machine.start = start
+  }
+
+  if draft.limit is some(limit) { bench.step_limit = limit }
+  bench
+}
+
+type Draft { bench: Bench, start: State? = none, limit: StepLimit? = none }
+
+// A line that would replace an earlier one is refused, because the next save would drop that one.
+fn Draft.add_line(edit self, line: Str) {
+  words = line.words().list()
+  if words.is_empty() { return }
+  rest = words[1..].join(" ")
+  match words {
+    ["rule", ..] => {
+      rule = notation.parse_rule(rest)
+      if @bench.machine.find(rule.state, rule.reads) is not none {
+        fail Mistake { message: "There's already a rule for {rule.state} {rule.reads}." }
+      }
+
+      @bench.machine.set(rule)
+    }
+    ["example", ..] => @bench.examples.push(notation.parse_example(rest))
+    ["start", state] if @start is none => @start = notation.parse_working_state(state)
+    ["limit", steps] if @limit is none => @limit = notation.parse_step_limit(steps)
+    ["start" | "limit", _] => fail Mistake { message: "There's already a {words[0]} line." }
+    else => fail Mistake { message: "Expected start STATE, limit STEPS, a rule or an example." }
+  }
+}

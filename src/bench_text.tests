@@ -1,0 +1,38 @@
+import ./example { Example }
+import ./helpers { random_setup }
+import ./machine { Stop }
+
+const samples = embed "../samples/"
+
+test "each sample is written back as it was" {
+  for (_, bytes) in samples {
+    expect format(parse(bytes.utf8_lossy())) == bytes.utf8_lossy()
+  }
+}
+
+test "a bench reads back the same" (seed: u64, stop: Stop, step_limit: StepLimit) {
+  setup = random_setup(seed)
+  input = setup.input + ['#']
+  examples: List<Example> = [Example { input, expected: :stops(stop, input) }]
+  bench = Bench { machine: setup.machine, examples, step_limit }
+  expect parse(format(bench)) == bench
+}
+
+test "whatever a prompt accepts can be saved and read back" (name: Text, symbol: Char, tape: Text) {
+  var bench = Bench.new()
+  bench.machine.set(notation.parse_rule("{name} {symbol} -> {symbol} R {name}")) catch Mistake(_) {}
+  bench.examples.push(notation.parse_example("{tape} -> halt {tape}")) catch Mistake(_) {}
+  expect parse(format(bench)) == bench
+}
+
+test "the settings may be left out" {
+  expect parse("") == Bench.new()
+  bench = parse("\u{feff}rule b 1 -> 1 R a\r\n\r\n  rule\ta 1 -> 1 R b")
+  expect bench.machine.start == "b" and bench.step_limit == 10_000 and bench.machine.rules.size == 2
+}
+
+test "a line that a save would drop is refused" {
+  text =
+    each("rule a 1 -> 1 R a\nrule a 1 -> 0 L a", "start a\nstart b", "limit 1\nlimit 2", "\nmilk")
+  expect parse(text) fails BadLine { number: 2, .. }
+}
