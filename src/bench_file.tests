@@ -1,0 +1,44 @@
+import sim
+import system { FakeDisk }
+import tasks
+
+with Fs, Disk, FileInfo, FileControl = FakeDisk.new()
+
+fn limited_to(steps: u8) -> Bench { Bench { ..Bench.new(), step_limit: Int(steps) } }
+
+fn try_save(take file: BenchFile, bench: Bench) -> Bool {
+  file.save(bench) catch FileProblem(_) { return false }
+  true
+}
+
+test "a missing file is created by the first change" {
+  var file = BenchFile.open("a.tm")
+  file.save(Bench.new())
+  expect not Fs.files.has("a.tm")
+  file.save(limited_to(5))
+  expect BenchFile.open("a.tm").saved == limited_to(5)
+}
+
+test "a change that was made elsewhere isn't overwritten, even if it can't be read" {
+  file = BenchFile.open("a.tm")
+  theirs = each("limit 7", "shopping list")
+  Fs.files["a.tm"] = copy theirs.bytes
+  expect not try_save(file, limited_to(5)) and Fs.files["a.tm"] == theirs
+}
+
+test "of two runs that save at once, one is kept and the other is told" {
+  file = BenchFile.open("a.tm")
+  benches = [limited_to(1), limited_to(2)]
+  results = tasks.map(benches, bench => try_save(file, bench))
+  expect results[0] != results[1]
+  expect BenchFile.open("a.tm").saved == benches[if results[0] { 0 } else { 1 }]
+}
+
+test "a failing disk and a power cut leave a whole bench, and the new one if it was called saved" {
+  var file = BenchFile.open("a.tm")
+  file.save(limited_to(1))
+  is_saved = simulate(() => try_save(file, limited_to(2)))
+  Disk.restart(Sim.below(9))
+  found = BenchFile.open("a.tm").saved
+  expect found == limited_to(2) or (found == limited_to(1) and not is_saved)
+}
