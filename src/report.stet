@@ -1,5 +1,6 @@
 // What the bench finds when it runs every example.
 import ./bench { Bench }
+import ./example { Verdict }
 import ./machine { Machine, State }
 import ./outcome { Outcome }
 import ./tape { Symbol }
@@ -52,6 +53,10 @@ pub fn Report.of(take bench: Bench) -> Report {
     empty_slots(bench.machine, states, symbols).sorted_by(slot => -stuck_count(outcomes, slot))
   unused = unused_rules(bench.machine, outcomes)
   Report { bench, states, symbols, outcomes, missing, unused }
+}
+
+pub fn Report.verdict(self, index: Size) -> Verdict {
+  @bench.examples[index].verdict(@outcomes[index])
 }
 
 fn empty_slots(machine: Machine, states: [State], symbols: [Symbol]) -> List<Slot> {

@@ -1,0 +1,48 @@
+// The list of examples, and how each one did.
+import extra/term_ui as ui
+import ./app { App }
+import ./look
+import ./notation
+import ./report { Report }
+
+const columns = [
+  ui.TableColumn { title: "Verdict", width: :fixed(11) },
+  ui.TableColumn { title: "Tape", width: :weighted(3) },
+  ui.TableColumn { title: "Expected", width: :weighted(4) },
+  ui.TableColumn { title: "Got", width: :weighted(5) },
+  ui.TableColumn { title: "Steps", width: :fixed(9), align: :right },
+]
+
+pub fn show(edit app: App) {
+  ui.panel(title(app.report.value), height: :fill, padding: (1, 0), () => {
+    app.selected.example = ui.table_list(
+      "examples",
+      columns,
+      app.report.outcomes.size,
+      app.selected.example,
+      (row, column) => cell(app.report.value, row, column),
+    )
+  })
+}
+
+fn title(report: Report) -> Text {
+  verdicts = List.filled_by(report.outcomes.size, index => report.verdict(index))
+  passed = verdicts.count(verdict => verdict is :passed)
+  score = if verdicts.is_empty() { "none yet" } else { "{passed} of {verdicts.size} pass" }
+  "Examples: {score} (step limit {report.bench.step_limit.with_commas()})"
+}
+
+fn cell(report: Report, row: Size, column: Size) {
+  example = report.bench.examples[row]
+  outcome = report.outcomes[row]
+  match column {
+    0 => {
+      verdict = report.verdict(row)
+      ui.label(look.verdict_text(verdict), style: look.verdict_style(verdict))
+    }
+    1 => ui.label(notation.tape_text(example.input))
+    2 => ui.label(notation.expectation_text(example.expected))
+    3 => ui.label(look.result_text(example, outcome))
+    else => ui.label(outcome.steps.with_commas(), align: :right)
+  }
+}

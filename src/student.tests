@@ -1,0 +1,33 @@
+// A student who types at the bench and reads its screen, with no terminal.
+import extra/term_ui as ui
+import extra/tui { Frame }
+import ./app { App }
+import ./bench_text
+import ./view
+
+pub const up = "\x1b[A"
+pub const down = "\x1b[B"
+pub const right = "\x1b[C"
+pub const left = "\x1b[D"
+
+pub const increment: Str = embed "../samples/increment.tm"
+pub const fates: Str = embed "../samples/fates.tm"
+
+pub data Student { app: App, session: ui.Session }
+
+pub fn Student.new(file: Str) -> Student {
+  Student { app: App.new(bench_text.parse(file)), session: ui.Session.new((80, 24)) }
+}
+
+pub fn Student.frame(edit self) -> Frame {
+  @session.render((edit provider) => with ui.View = edit provider { view.show(edit @app) })
+}
+
+// Returns the screen after these keys, with each run of spaces cut down to one.
+pub fn Student.press(edit self, keys: Str) -> ignorable Text {
+  _ = @frame()
+  @session.send_keys(keys, uses_alt: false)
+  @frame().text().lines().map(line => line.words().list().join(" ")).join("\n")
+}
+
+pub fn Student.highlighted(edit self) -> Text { ui.highlighted_text(@frame()).trim() }

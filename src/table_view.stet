@@ -1,0 +1,74 @@
+// The machine's table, with a row for each state and a column for each symbol.
+import extra/term_ui as ui
+import extra/tui { Frame, Style }
+import ./app { App, Selection }
+import ./look
+import ./notation
+import ./report { Report, Slot, stuck_count }
+
+const gap = 2
+
+pub fn show(edit app: App, max_rows: Size) {
+  ui.panel("Table: write, move, next state", padding: (1, 0), () => {
+    ui.control("table", has_focus => {
+      height = min(app.report.states.size + 1, max_rows)
+      ui.canvas(
+        height: :fixed(height),
+        (edit frame) => draw(edit frame, app.report.value, app.selected, has_focus),
+      )
+    })
+
+    if ui.is_pressed(:up) { app.move_cursor(-1, 0) }
+    if ui.is_pressed(:down) { app.move_cursor(1, 0) }
+    if ui.is_pressed(:left) { app.move_cursor(0, -1) }
+    if ui.is_pressed(:right) { app.move_cursor(0, 1) }
+    if ui.is_pressed(:page_up) { app.move_cursor(1 - max_rows, 0) }
+    if ui.is_pressed(:page_down) { app.move_cursor(max_rows - 1, 0) }
+  })
+}
+
+fn draw(edit frame: Frame, report: Report, selected: Selection, has_focus: Bool) {
+  longest_name = report.states.map(state => tui.display_width(state)).max() else return
+  name_width = min(longest_name, frame.columns / 3)
+  left = name_width + 2 + gap
+  width = max(name_width, "accept".size) + "1 R ".size
+  rows = min(frame.rows - 1, report.states.size)
+  columns = ((frame.columns - left) / (width + gap)).clamp(1, report.symbols.size)
+  first_row = look.first_shown(selected.row, report.states.size, rows)
+  first_column = look.first_shown(selected.column, report.symbols.size, columns)
+  for x in 0..columns {
+    frame.put(left + x * (width + gap), 0, "{report.symbols[first_column + x]}", look.strong)
+  }
+
+  for y in 0..rows {
+    state = report.states[first_row + y]
+    if state == report.bench.machine.start { frame.put(0, y + 1, "▸", look.strong) }
+    frame.put(2, y + 1, tui.truncate(state, name_width), look.strong)
+    for x in 0..columns {
+      (text, style) = slot_text(report, Slot { state, symbol: report.symbols[first_column + x] })
+      is_selected =
+        has_focus and (first_row + y, first_column + x) == (selected.row, selected.column)
+      frame.put(left + x * (width + gap), y + 1, tui.truncate(text, width).pad_end(width), Style {
+        ..style,
+        reverse: is_selected,
+      })
+    }
+  }
+
+  // These arrows point to the parts that don't fit.
+  right = frame.columns - 1
+  if first_column > 0 { frame.put(left - gap, 0, "←", look.muted) }
+  if first_column + columns < report.symbols.size { frame.put(right, 0, "→", look.muted) }
+  if first_row > 0 { frame.put(right, 1, "↑", look.muted) }
+  if first_row + rows < report.states.size { frame.put(right, rows, "↓", look.muted) }
+}
+
+fn slot_text(report: Report, slot: Slot) -> (Text, Style) {
+  machine = report.bench.machine
+  if machine.find(slot.state, slot.symbol) is some(index) {
+    style = if report.unused.has(index) { look.doubtful } else { look.plain }
+    return (notation.action_text(machine.rules[index]), style)
+  }
+
+  if stuck_count(report.outcomes, slot) > 0 { ("missing", look.bad) } else { ("·", look.muted) }
+}
