@@ -8,7 +8,13 @@ pub data App {
 }
 
 // The cursor's place in the table, and in each list.
-pub data Selection { row: Size = 0, column: Size = 0, example: Size = 0 }
+pub data Selection {
+  row: Size = 0,
+  column: Size = 0,
+  example: Size = 0,
+  missing: Size = 0,
+  unused: Size = 0,
+}
 
 pub fn App.new(take bench: Bench) -> App { App { report: Frozen.of(Report.of(bench)) } }
 

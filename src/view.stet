@@ -1,6 +1,7 @@
 // What the screen shows, and what each key does.
 import extra/term_ui as ui
 import ./app { App }
+import ./coverage_view
 import ./examples_view
 import ./table_view
 
@@ -16,5 +17,6 @@ fn overview(edit app: App) {
   ui.with_size((_, rows) => {
     table_view.show(edit app, max_rows: max(rows / 3, 2))
     examples_view.show(edit app)
+    coverage_view.show(edit app, max_rows: rows / 7)
   })
 }

@@ -30,3 +30,10 @@ test "a screen of any size can be drawn" (columns: u8, rows: u8) {
   student.session.resize((Int(columns), Int(rows)))
   student.press(down + right)
 }
+
+test "missing and unused rules are listed" {
+  var student = Student.new("rule a 0 -> 0 R a\nrule a 1 -> 1 R a\nexample 1 -> halt")
+  screen = student.press("")
+  expect screen.contains("Missing rules: 1") and screen.contains("a _ needed by 1 example")
+  expect screen.contains("Unused rules: 1") and screen.contains("a 0 -> 0 R a")
+}

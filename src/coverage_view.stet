@@ -1,0 +1,41 @@
+// The lists of missing and unused rules.
+import extra/term_ui as ui
+import ./app { App }
+import ./look
+import ./notation
+import ./report { Report, Slot, stuck_count }
+
+pub fn show(edit app: App, max_rows: Size) {
+  rows = min(max(app.report.missing.size, app.report.unused.size), max_rows)
+  height = ui.Length.fixed(max(rows, 1))
+  ui.row(() => {
+    missing_rules(edit app, height)
+    unused_rules(edit app, height)
+  })
+}
+
+fn missing_rules(edit app: App, height: ui.Length) {
+  count = app.report.missing.size
+  ui.panel("Missing rules: {count}", width: :fill, padding: (1, 0), () => {
+    app.selected.missing = ui.list("missing", count, app.selected.missing, height: height, row => {
+      missing_rule(app.report.value, app.report.missing[row])
+    })
+  })
+}
+
+fn missing_rule(report: Report, slot: Slot) {
+  stuck = stuck_count(report.outcomes, slot)
+  if stuck == 0 { return ui.label("{slot.state} {slot.symbol}") }
+  examples = stuck.with_noun("example", "examples")
+  ui.label("{slot.state} {slot.symbol}  needed by {examples}", style: look.bad)
+}
+
+fn unused_rules(edit app: App, height: ui.Length) {
+  count = app.report.unused.size
+  ui.panel("Unused rules: {count}", width: :fill, padding: (1, 0), () => {
+    app.selected.unused = ui.list("unused", count, app.selected.unused, height: height, row => {
+      rule = app.report.bench.machine.rules[app.report.unused[row]]
+      ui.label(notation.rule_text(rule), style: look.doubtful)
+    })
+  })
+}
