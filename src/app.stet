@@ -1,10 +1,16 @@
 // The state of the interface, and what the student can do to it. It knows nothing about the screen.
 import ./bench { Bench }
-import ./report { Report }
+import ./example { Example }
+import ./machine { Rule }
+import ./notation { Mistake }
+import ./prompt { Prompt, Topic }
+import ./report { Report, Slot }
 
 pub data App {
   report: Frozen<Report>,  // The whole App is copied for each key, and a report can be large.
+  past: List<Frozen<Bench>> = [],
   selected: Selection = Selection {},
+  prompt: Prompt? = none,
 }
 
 // The cursor's place in the table, and in each list.
@@ -22,4 +28,90 @@ pub fn App.new(take bench: Bench) -> App { App { report: Frozen.of(Report.of(ben
 pub fn App.move_cursor(edit self, rows: Int, columns: Int) {
   @selected.row = (@selected.row + rows).clamp(0, @report.states.size - 1)
   @selected.column = (@selected.column + columns).clamp(0, @report.symbols.size - 1)
+}
+
+pub fn App.cursor(self) -> Slot {
+  Slot { state: @report.states[@selected.row], symbol: @report.symbols[@selected.column] }
+}
+
+// If the table no longer has the slot's row or column, the cursor stays as near as it can.
+fn App.put_cursor(edit self, slot: Slot) {
+  @selected.row = @report.states.find(slot.state) else min(@selected.row, @report.states.size - 1)
+  @selected.column =
+    @report.symbols.find(slot.symbol) else min(@selected.column, @report.symbols.size - 1)
+}
+
+// Every edit goes through here, so that it's tested at once and can be undone.
+pub fn App.change(edit self, edit_bench: fn(edit Bench)) {
+  var bench = @report.bench
+  edit_bench(edit bench)
+  if bench == @report.bench { return }
+  @past.push(Frozen.of(@report.bench))
+  @retest(bench)
+}
+
+pub fn App.undo(edit self) {
+  if @past.pop() is some(bench) { @retest(bench.value) }
+}
+
+fn App.retest(edit self, take bench: Bench) {
+  slot = @cursor()
+  @report = Frozen.of(Report.of(bench))
+  @put_cursor(slot)
+}
+
+pub fn App.remove_rule(edit self, slot: Slot) {
+  @change(bench => bench.machine.remove(slot.state, slot.symbol))
+}
+
+pub fn App.remove_example(edit self, index: Size) { @change(bench => bench.examples.remove(index)) }
+
+pub fn App.start_at_cursor(edit self) {
+  state = @cursor().state
+  @change(bench => bench.machine.start = state)
+}
+
+pub fn App.ask(edit self, take topic: Topic) { @prompt = Prompt.new(topic, @report.bench) }
+
+// A line that has a mistake stays open, to be corrected.
+pub fn App.submit(edit self) {
+  answer = @prompt.take() else return
+  @apply(answer) catch mistake { @prompt = Prompt { ..answer, mistake: mistake.message } }
+}
+
+fn App.apply(edit self, answer: Prompt) {
+  match answer.topic {
+    :rule(slot) => @put_rule(slot, notation.parse_rule(answer.text))
+    :example(index) => @put_example(index, notation.parse_example(answer.text))
+    :step_limit => {
+      limit = notation.parse_step_limit(answer.text)
+      @change(bench => bench.step_limit = limit)
+    }
+  }
+}
+
+// The rule takes the place of the one that was being edited, and never of another.
+fn App.put_rule(edit self, edited: Slot?, rule: Rule) {
+  slot = Slot.of(rule)
+  if edited != slot and @report.bench.machine.find(slot.state, slot.symbol) is not none {
+    fail Mistake { message: "There's already a rule for {slot.state} {slot.symbol}." }
+  }
+
+  @change(bench => {
+    if edited is some(vacated) and vacated != slot {
+      bench.machine.remove(vacated.state, vacated.symbol)
+    }
+
+    bench.machine.set(rule)
+  })
+
+  @put_cursor(slot)
+}
+
+fn App.put_example(edit self, edited: Size?, example: Example) {
+  @selected.example = edited else @report.bench.examples.size
+  @change(bench => match edited {
+    some(index) => bench.examples[index] = example
+    none => bench.examples.push(example)
+  })
 }

@@ -20,6 +20,9 @@ fn missing_rules(edit app: App, height: ui.Length) {
     app.selected.missing = ui.list("missing", count, app.selected.missing, height: height, row => {
       missing_rule(app.report.value, app.report.missing[row])
     })
+
+    slot = app.report.missing.get(app.selected.missing) else return
+    if ui.is_pressed(:enter, help: "write it") { app.ask(:rule(slot)) }
   })
 }
 
@@ -37,5 +40,10 @@ fn unused_rules(edit app: App, height: ui.Length) {
       rule = app.report.bench.machine.rules[app.report.unused[row]]
       ui.label(notation.rule_text(rule), style: look.doubtful)
     })
+
+    index = app.report.unused.get(app.selected.unused) else return
+    slot = Slot.of(app.report.bench.machine.rules[index])
+    if ui.is_pressed(:enter, help: "edit") { app.ask(:rule(slot)) }
+    if ui.is_pressed(:char('d'), help: "delete") { app.remove_rule(slot) }
   })
 }

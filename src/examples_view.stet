@@ -22,6 +22,12 @@ pub fn show(edit app: App) {
       app.selected.example,
       (row, column) => cell(app.report.value, row, column),
     )
+
+    index = app.selected.example
+    exists = index < app.report.outcomes.size
+    if ui.is_pressed(:char('a'), help: "add") { app.ask(:example(none)) }
+    if exists and ui.is_pressed(:char('e'), help: "edit") { app.ask(:example(index)) }
+    if exists and ui.is_pressed(:char('d'), help: "delete") { app.remove_example(index) }
   })
 }
 

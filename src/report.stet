@@ -1,12 +1,14 @@
 // What the bench finds when it runs every example.
 import ./bench { Bench }
 import ./example { Verdict }
-import ./machine { Machine, State }
+import ./machine { Machine, Rule, State }
 import ./outcome { Outcome }
 import ./tape { Symbol }
 
 // A place in the table, where one rule can go.
 pub data Slot { state: State, symbol: Symbol }
+
+pub fn Slot.of(rule: Rule) -> Slot { Slot { state: rule.state, symbol: rule.reads } }
 
 pub type Report {
   pub readonly bench: Bench,

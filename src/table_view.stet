@@ -24,6 +24,11 @@ pub fn show(edit app: App, max_rows: Size) {
     if ui.is_pressed(:right) { app.move_cursor(0, 1) }
     if ui.is_pressed(:page_up) { app.move_cursor(1 - max_rows, 0) }
     if ui.is_pressed(:page_down) { app.move_cursor(max_rows - 1, 0) }
+
+    if ui.is_pressed(:enter, help: "edit") { app.ask(:rule(app.cursor())) }
+    if ui.is_pressed(:char('a'), help: "add") { app.ask(:rule(none)) }
+    if ui.is_pressed(:char('d'), help: "delete") { app.remove_rule(app.cursor()) }
+    if ui.is_pressed(:char('s'), help: "start here") { app.start_at_cursor() }
   })
 }
 

@@ -3,6 +3,8 @@ import extra/term_ui as ui
 import ./app { App }
 import ./coverage_view
 import ./examples_view
+import ./look
+import ./prompt { hint, title }
 import ./table_view
 
 // This runs again after every key or timer, so change the state only inside a handler, such as
@@ -11,6 +13,7 @@ pub fn show(edit app: App) {
   overview(edit app)
   if ui.is_pressed(:char('q'), help: "quit") { ui.quit() }
   ui.key_help()
+  prompt_dialog(edit app)
 }
 
 fn overview(edit app: App) {
@@ -18,5 +21,21 @@ fn overview(edit app: App) {
     table_view.show(edit app, max_rows: max(rows / 3, 2))
     examples_view.show(edit app)
     coverage_view.show(edit app, max_rows: rows / 7)
+  })
+
+  if ui.is_pressed(:char('l'), help: "limit") { app.ask(:step_limit) }
+  if not app.past.is_empty() and ui.is_pressed(:char('u'), help: "undo") { app.undo() }
+}
+
+fn prompt_dialog(edit app: App) {
+  topic = app.prompt?.topic else return
+  ui.dialog("prompt", title(topic), width: :fixed(74), () => {
+    edit prompt = app.prompt else return
+    is_submitted = ui.text_input("answer", edit prompt.text)
+    ui.separator()
+    if not prompt.mistake.is_empty() { ui.text(prompt.mistake, style: look.bad) }
+    ui.text(hint(topic), style: look.muted)
+    if is_submitted { app.submit() }
+    if ui.is_pressed(:escape, help: "cancel") { app.prompt = none }
   })
 }

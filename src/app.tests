@@ -1,0 +1,67 @@
+import ./student { Student, clear_line, down, escape, increment, right }
+
+test "a machine and its examples can be written from nothing" {
+  var student = Student.new("")
+  expect student.press("\ta11 -> halt 00\r").contains("✗ fail 11 halt 00 stuck at start 1")
+  expect student.press("\t\r0 R start\r").contains("stuck at start _")
+  screen = student.press("\r_ S halt\r")
+  expect screen.contains("1 of 1 pass")
+
+  // The machine writes a 0, and has no rule for reading one.
+  expect screen.contains("Missing rules: 1") and student.highlighted() == "start 0"
+}
+
+test "a mistake keeps the line open, and Esc gives up on it" {
+  var student = Student.new(increment)
+  screen = student.press("ax 1 -> 1 U x\r")
+  expect screen.contains("x 1 -> 1 U x") and screen.contains("A move is L")
+  student.press(escape)
+  expect student.app.prompt is none and student.app.past.is_empty()
+}
+
+test "an edit can move a rule to an empty place, but not onto another rule" {
+  var student = Student.new(increment)
+  expect student.press("\r{clear_line}carry 1 -> 1 S halt\r").contains("already a rule for carry 1")
+  screen = student.press("{clear_line}carry _ -> 1 S halt\r")
+  expect screen.contains("▸ right missing") and student.highlighted() == "1 S halt"
+}
+
+test "the cursor survives the loss of its row and its column" {
+  var student = Student.new("")
+  student.press("aother x -> x R halt\rd")
+  expect student.app.cursor() == Slot { state: "start", symbol: '_' }
+}
+
+test "an unused rule can be deleted from its list" {
+  var student = Student.new(increment + "rule spare 0 -> 0 R halt")
+  expect not student.press("\t\t\td").contains("spare")
+}
+
+test "each kind of edit is tested at once, and can be undone" {
+  (keys, shown) = each(
+    ("{right}d", "stuck at right 1"),
+    ("{down}s", "▸ carry"),
+    ("l{clear_line}3\r", "? undecided 1011"),
+    ("\te0\r", "✗ fail 0 halt 10 halt 1"),
+    ("\td", "1 of 2 pass"),
+  )
+  var student = Student.new(increment)
+  before = student.app.report
+  expect student.press(keys).contains(shown)
+  student.press("uu")
+  expect student.app.report == before
+}
+
+test "no keys or clicks break the screen, and undo leads back to the start" (choices: List<u8>) {
+  var student = Student.new(increment)
+  before = student.app.report.bench
+  for choice in choices.first_items(60) {
+    _ = student.frame()
+    events = student.session.active_events()
+    student.session.send_event(events[choice % events.size])
+  }
+
+  _ = student.frame()
+  while not student.app.past.is_empty() { student.app.undo() }
+  expect student.app.report.bench == before
+}
