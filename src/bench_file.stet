@@ -35,7 +35,7 @@ pub fn BenchFile.save(edit self, bench: Bench) {
   if bench == @saved { return }
   io.update(@path, wait: save_wait, contents => {
     if contents is some(bytes) and not holds(bytes, @saved) and not holds(bytes, bench) {
-      fail FileProblem { message: "the file was changed elsewhere, and r loads it" }
+      fail FileProblem { message: "the file was changed elsewhere" }
     }
 
     bench_text.format(bench).into_bytes()

@@ -7,9 +7,8 @@ import screen_io { ScreenIo }
 import system
 import terminal
 import extra/term_ui as ui
-import ./app { App }
-import ./bench_file { BenchFile }
-import ./view
+import ./bench_text
+import ./workspace { Workspace }
 
 // Tests a Turing machine on example tapes. Both are kept in FILE, which needn't exist yet.
 data Options { file: cli.File }
@@ -20,10 +19,10 @@ Options is cli.Cli { file as "FILE" }
 const time_to_stop = 5s
 
 // Takes over the terminal, runs the view until it ends, and then puts the terminal back.
-fn run_on_screen(edit app: App) -> ui.Ending {
+fn run_on_screen(edit workspace: Workspace) -> ui.Ending {
   (ending, received) = terminal.full_screen(time_to_stop, screen => with ScreenIo = screen.io() {
-    ui.run(edit app, (edit draft, edit provider) => with ui.View = edit provider {
-      view.show(edit draft)
+    ui.run(edit workspace, (edit draft, edit provider) => with ui.View = edit provider {
+      draft.show()
     })
   })
 
@@ -34,13 +33,20 @@ fn run_on_screen(edit app: App) -> ui.Ending {
 
 fn main() -> u8 {
   options = cli.read<Options>("turing") catch e { return cli.report(e) }
-  file = BenchFile.open(options.file.path()) catch e {
+  var workspace = Workspace.open(options.file.path()) catch e {
     return io.report(1, "turing: {system.unquoted_line(e.message)}")
   }
 
-  var app = App.new(file.saved)
-  ending = run_on_screen(edit app) catch e {
+  ending = run_on_screen(edit workspace) catch e {
     return io.report(1, "turing: can't use the terminal: {e}")
+  }
+
+  workspace.save() catch e {
+    Console.print(bench_text.format(workspace.app.report.bench))
+    return io.report(
+      1,
+      "turing: your bench is printed above, since it wasn't saved: {system.unquoted_line(e.message)}",
+    )
   }
 
   match ending {

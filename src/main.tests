@@ -1,6 +1,7 @@
 // These tests run the real main on a fake terminal. Time is simulated, so waiting takes no time.
 import sockets { FakeSignals }
 import system { FakeDisk, FakeEnv, FakeLog, FakeStdin, FakeStdout }
+import tasks
 import unix { FakeTerminal }
 
 with Env = FakeEnv { vars: Map(), arguments: ["bench.tm"] },
@@ -42,4 +43,59 @@ test "a file that isn't a bench is refused and left alone" {
   Fs.files["bench.tm"] = copy "limit 5\nshopping list".bytes
   expect main() == 1 and Fs.files["bench.tm"] == "limit 5\nshopping list"
   expect Log.lines.any(line => line.contains("turing: line 2: Expected start"))
+}
+
+const first_rule = "\r1 R halt\r"
+const first_file = "start start\nlimit 10000\n\nrule start _ -> 1 R halt\n\n"
+
+fn saved() -> Text { (Fs.files.get("bench.tm") else return "").utf8_lossy() }
+
+// Runs main, and calls `interfere` when two seconds have passed.
+fn main_with(interfere: concurrent fn()) -> u8 {
+  run_as_written()
+  (code, _) = tasks.all(
+    () => main(),
+    () => {
+      _ = tasks.sleep(2s)
+      interfere()
+    },
+  )
+  code
+}
+
+test "an edit is saved while the program is still running" {
+  Stdin.after(1s, first_rule)
+  Stdin.after(3s, "q")
+  expect main_with(() => { expect saved() == first_file }) == 0
+}
+
+test "a last edit is saved, however the program is left" {
+  run_as_written()
+  Stdin.after(1s, first_rule + each("q", "\x03", ""))
+  Signals.after(1010ms, :hup)
+  _ = main()
+  expect saved() == first_file
+}
+
+test "work that can't be saved is printed at the end" {
+  run_as_written()
+  Fs.free_bytes = 0
+  Stdin.after(1s, first_rule)
+  Stdin.after(2s, "q")
+  expect main() == 1 and Stdout.out.contains("Not saved") and Stdout.out.contains(first_file)
+}
+
+test "after a change elsewhere, r takes that version, and then u takes the student's own" {
+  (keys, code, kept) = each(("q", 1, "limit 7"), ("rq", 0, "limit 7"), ("ruq", 0, first_file))
+  Stdin.after(3s, first_rule)
+  Stdin.after(4s, keys)
+  expect main_with(() => Fs.files["bench.tm"] = copy "limit 7".bytes) == code
+  expect saved() == kept and Stdout.out.contains("changed elsewhere")
+}
+
+test "reloading a file that has a mistake says where it is" {
+  Stdin.after(3s, "r")
+  Stdin.after(4s, "q")
+  expect main_with(() => Fs.files["bench.tm"] = copy "limit 0".bytes) == 0
+  expect saved() == "limit 0" and Stdout.out.contains("Not loaded: line 1")
 }
