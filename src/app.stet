@@ -4,6 +4,7 @@ import ./example { Example }
 import ./machine { Rule }
 import ./notation { Mistake }
 import ./prompt { Prompt, Topic }
+import ./replay { Replay }
 import ./report { Report, Slot }
 
 pub data App {
@@ -11,6 +12,7 @@ pub data App {
   past: List<Frozen<Bench>> = [],
   selected: Selection = Selection {},
   prompt: Prompt? = none,
+  replay: Replay? = none,
 }
 
 // The cursor's place in the table, and in each list.
@@ -54,11 +56,20 @@ pub fn App.undo(edit self) {
   if @past.pop() is some(bench) { @retest(bench.value) }
 }
 
+// An open example stays at its step, unless the edit changed the examples themselves.
 fn App.retest(edit self, take bench: Bench) {
   slot = @cursor()
+  if bench.examples != @report.bench.examples { @replay = none }
   @report = Frozen.of(Report.of(bench))
   @put_cursor(slot)
+  if edit @replay is some(replay) {
+    step = replay.run.steps()
+    replay = Replay.new(@report.value, replay.example)
+    replay.go_to(step)
+  }
 }
+
+pub fn App.open_example(edit self, index: Size) { @replay = Replay.new(@report.value, index) }
 
 pub fn App.remove_rule(edit self, slot: Slot) {
   @change(bench => bench.machine.remove(slot.state, slot.symbol))
@@ -71,7 +82,10 @@ pub fn App.start_at_cursor(edit self) {
   @change(bench => bench.machine.start = state)
 }
 
-pub fn App.ask(edit self, take topic: Topic) { @prompt = Prompt.new(topic, @report.bench) }
+pub fn App.ask(edit self, take topic: Topic) {
+  if edit @replay is some(replay) { replay.is_playing = false }
+  @prompt = Prompt.new(topic, @report.bench)
+}
 
 // A line that has a mistake stays open, to be corrected.
 pub fn App.submit(edit self) {

@@ -25,6 +25,7 @@ pub fn show(edit app: App) {
 
     index = app.selected.example
     exists = index < app.report.outcomes.size
+    if exists and ui.is_pressed(:enter, help: "open") { app.open_example(index) }
     if ui.is_pressed(:char('a'), help: "add") { app.ask(:example(none)) }
     if exists and ui.is_pressed(:char('e'), help: "edit") { app.ask(:example(index)) }
     if exists and ui.is_pressed(:char('d'), help: "delete") { app.remove_example(index) }

@@ -33,10 +33,9 @@ pub fn show(edit app: App, max_rows: Size) {
 }
 
 fn draw(edit frame: Frame, report: Report, selected: Selection, has_focus: Bool) {
-  longest_name = report.states.map(state => tui.display_width(state)).max() else return
-  name_width = min(longest_name, frame.columns / 3)
+  name_width = min(look.state_width(report), frame.columns / 3)
   left = name_width + 2 + gap
-  width = max(name_width, "accept".size) + "1 R ".size
+  width = name_width + "1 R ".size
   rows = min(frame.rows - 1, report.states.size)
   columns = ((frame.columns - left) / (width + gap)).clamp(1, report.symbols.size)
   first_row = look.first_shown(selected.row, report.states.size, rows)

@@ -5,12 +5,15 @@ import ./coverage_view
 import ./examples_view
 import ./look
 import ./prompt { hint, title }
+import ./replay_view
 import ./table_view
 
 // This runs again after every key or timer, so change the state only inside a handler, such as
 // `if ui.is_pressed(…)` or `if ui.every(…)`.
 pub fn show(edit app: App) {
-  overview(edit app)
+  if app.replay is none { overview(edit app) } else { replay_view.show(edit app) }
+  if ui.is_pressed(:char('l'), help: "limit") { app.ask(:step_limit) }
+  if not app.past.is_empty() and ui.is_pressed(:char('u'), help: "undo") { app.undo() }
   if ui.is_pressed(:char('q'), help: "quit") { ui.quit() }
   ui.key_help()
   prompt_dialog(edit app)
@@ -22,9 +25,6 @@ fn overview(edit app: App) {
     examples_view.show(edit app)
     coverage_view.show(edit app, max_rows: rows / 7)
   })
-
-  if ui.is_pressed(:char('l'), help: "limit") { app.ask(:step_limit) }
-  if not app.past.is_empty() and ui.is_pressed(:char('u'), help: "undo") { app.undo() }
 }
 
 fn prompt_dialog(edit app: App) {

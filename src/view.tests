@@ -29,6 +29,8 @@ test "a screen of any size can be drawn" (columns: u8, rows: u8) {
   var student = Student.new(increment)
   student.session.resize((Int(columns), Int(rows)))
   student.press(down + right)
+  student.app.open_example(1)
+  student.press(left + ">")
 }
 
 test "missing and unused rules are listed" {

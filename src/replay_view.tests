@@ -1,0 +1,71 @@
+import ./student { Student, down, end, escape, fates, home, increment, left, right }
+
+fn opened(file: Str, example: Size) -> Student {
+  var student = Student.new(file)
+  student.press("\t{down.repeat(example)}\r")
+  student
+}
+
+test "a failure opens at its last step, with the earlier tapes above" {
+  var student = opened(increment, 2)
+  screen = student.press("")
+  stack = screen.lines()
+    .filter(line => line.contains(" _ _ "))
+    .map(line => line.split_text("│").list()[1].trim())
+  expect stack.size == 8 and stack[0] == "0 right _ _ 1 1 1 _ _"
+  expect stack[6..] == ["6 carry _ _ 1 0 0 _ _", "7 carry _ _ 0 0 0 _ _"]
+  expect screen.contains("Step 7 of 7, head at cell -1")
+    and screen.contains("Missing rule: carry _")
+}
+
+test "stepping goes either way, and stops at the ends" {
+  var student = opened(increment, 2)
+  last = student.press("")
+  expect student.press(left).contains("Active rule: carry 1 -> 0 L carry")
+  expect student.press(right + right) == last
+  expect student.press(home + left).contains("Step 0 of 7, head at cell 0")
+  expect student.press(end) == last
+}
+
+test "Space plays the run from its start to its end" {
+  var student = opened(increment, 0)
+  expect student.press(" ").contains("Step 0 of 3")
+  for step in [1, 2, 3, 3] {
+    student.session.advance(play_interval)
+    expect student.press("").contains("Step {step} of 3")
+  }
+}
+
+test "the missing rule can be written on the spot" {
+  var student = opened(increment, 2)
+  screen = student.press("e1 S halt\r")
+  expect screen.contains("✓ pass") and screen.contains("Step 7 of 8")
+  expect student.press(escape).contains("3 of 3 pass")
+  expect student.highlighted().contains("halt 1000")
+}
+
+test "undoing the example that's open closes it" {
+  var student = Student.new(increment)
+  expect student.press("\ta1 -> halt\r\r").contains("Step 3 of 3")
+  expect student.press("u").contains("2 of 3 pass")
+}
+
+test "each ending is explained" {
+  (file, example, words) = each(
+    (fates, 1, "step 7 has the same tape, head and state as step 3"),
+    (fates, 2, "1 cell further right each time"),
+    (fates, 3, "limit of 10,000 steps. It may or may not stop."),
+    ("rule a 1 -> 1 S halt\nexample 10 -> halt 11", 0, "Symbol 2 of its final tape is 0, not 1."),
+    ("rule a 1 -> 1 S halt\nexample 1 -> halt 1_1", 0, "Symbol 3 of its final tape is _, not 1."),
+  )
+  var student = opened(file, example)
+  expect student.press("").contains(words)
+}
+
+test "a long tape follows the head, and can be scrolled away from it" {
+  var student =
+    opened("rule a $ -> $ R a\nrule a 1 -> 1 R a\nexample ${"1".repeat(100)} -> halt", 0)
+  expect not student.press("").contains("_$11")
+  expect student.press("<<<<").contains("_$11")
+  for _ in 0..=100 { expect student.press(left).contains("▲") }
+}
