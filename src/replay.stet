@@ -1,6 +1,7 @@
 // An example that's been opened, to step through its run.
 import ./report { Report, Slot }
 import ./run { Run }
+import ./strip { Strip }
 import ./tape { Span }
 
 pub type Replay {
@@ -9,6 +10,7 @@ pub type Replay {
   pub readonly last_step: Size,
   // Every cell that the run visits or has a symbol in.
   pub readonly extent: Span,
+  pub readonly strip: Frozen<Strip>,
   // The leftmost cell to show, if the student has scrolled away from the head.
   pub scrolled_to: Int? = none,
   pub is_playing: Bool = false,
@@ -21,7 +23,8 @@ pub fn Replay.new(report: Report, example: Size) -> Replay {
   var extent = run.tape.extent()
   while run.steps() < last_step and run.step_forward() { extent = extent.including(run.tape.head) }
 
-  Replay { example, run, last_step, extent }
+  strip = Frozen.of(Strip.of(run, extent))
+  Replay { example, run, last_step, extent, strip }
 }
 
 // A step beyond either end of the run means that end.

@@ -15,7 +15,15 @@ const play_interval = 120ms
 pub fn show(edit app: App) {
   edit replay = app.replay else return
   summary(app.report.value, replay.example)
-  tapes(edit replay, app.report.value)
+  ui.row(() => {
+    tapes(edit replay, app.report.value)
+    ui.panel("Whole run", width: :percent(30), () => {
+      ui.canvas(
+        (edit frame) => replay.strip.draw(edit frame, replay.run.steps(), app.report.symbols)
+      )
+    })
+  })
+
   stepping_keys(edit replay)
 
   slot = replay.slot()
@@ -62,7 +70,7 @@ fn Window.column(self, position: Int) -> Int { @left + (position - @first) * @ce
 fn Window.of(replay: Replay, report: Report, columns: Size) -> Window {
   left = min(step_width(replay) + look.state_width(report) + 3, columns / 2)
   extent = replay.extent
-  size = extent.last - extent.first + 3  // with a blank on each side
+  size = extent.size() + 2  // with a blank on each side
   cell_width = if 2 * size <= columns - left { 2 } else { 1 }
   cells = ((columns - left) / cell_width).clamp(1, size)
 

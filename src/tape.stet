@@ -105,6 +105,8 @@ fn slide(edit behind: List<Symbol>, leaving: Symbol, edit ahead: List<Symbol>) -
 // The positions from `first` to `last`, including both.
 pub data Span { first: Int, last: Int }
 
+pub fn Span.size(self) -> Size { @last - @first + 1 }
+
 pub fn Span.including(self, position: Int) -> Span {
   Span { first: min(@first, position), last: max(@last, position) }
 }
