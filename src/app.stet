@@ -13,6 +13,7 @@ pub data App {
   selected: Selection = Selection {},
   prompt: Prompt? = none,
   replay: Replay? = none,
+  shows_help: Bool = false,
 }
 
 // The cursor's place in the table, and in each list.

@@ -27,9 +27,7 @@ pub fn show(edit app: App) {
   stepping_keys(edit replay)
 
   slot = replay.slot()
-  if not is_final(slot.state) and ui.is_pressed(:char('e'), help: "edit rule") {
-    app.ask(:rule(slot))
-  }
+  if not is_final(slot.state) and ui.is_pressed(:char('e'), help: "rule") { app.ask(:rule(slot)) }
 
   if ui.is_pressed(:escape, help: "close") {
     app.replay = none

@@ -8,15 +8,38 @@ import ./prompt { hint, title }
 import ./replay_view
 import ./table_view
 
+const help = """
+  Anywhere    l step limit   u undo   r reload the file   q quit
+              Each edit is saved, and every example is run again.
+
+  Overview    Tab next panel   arrows move
+   Table      Enter edit   a add   d delete   s start in this state
+              ▸ marks the start state, and unused rules are yellow.
+   Examples   Enter open   a add   e edit   d delete
+   Missing    Enter write the rule
+   Unused     Enter edit   d delete
+
+  A run       ← → step   PgUp PgDn leap   Home End   Space play
+              < > scroll the tape   e edit the active rule   Esc close
+              In the strip, time goes down and the head is red.
+  """
+
 // This runs again after every key or timer, so change the state only inside a handler, such as
 // `if ui.is_pressed(…)` or `if ui.every(…)`.
 pub fn show(edit app: App) {
   if app.replay is none { overview(edit app) } else { replay_view.show(edit app) }
-  if ui.is_pressed(:char('l'), help: "limit") { app.ask(:step_limit) }
+
+  // An open example's own keys leave no room to list this one.
+  if ui.is_pressed(:char('l'), help: if app.replay is none { "limit" } else { "" }) {
+    app.ask(:step_limit)
+  }
+
   if not app.past.is_empty() and ui.is_pressed(:char('u'), help: "undo") { app.undo() }
+  if ui.is_pressed(:char('?'), help: "help") { app.shows_help = true }
   if ui.is_pressed(:char('q'), help: "quit") { ui.quit() }
   ui.key_help()
   prompt_dialog(edit app)
+  if app.shows_help { help_dialog(edit app) }
 }
 
 fn overview(edit app: App) {
@@ -37,5 +60,14 @@ fn prompt_dialog(edit app: App) {
     ui.text(hint(topic), style: look.muted)
     if is_submitted { app.submit() }
     if ui.is_pressed(:escape, help: "cancel") { app.prompt = none }
+  })
+}
+
+fn help_dialog(edit app: App) {
+  ui.dialog("help", "Keys (Esc closes this)", width: :fixed(74), () => {
+    for line in help.lines() { ui.label(line) }
+    if ui.is_pressed(:escape) or ui.is_pressed(:char('?')) or ui.is_pressed(:char('q')) {
+      app.shows_help = false
+    }
   })
 }

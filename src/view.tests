@@ -39,3 +39,11 @@ test "missing and unused rules are listed" {
   expect screen.contains("Missing rules: 1") and screen.contains("a _ needed by 1 example")
   expect screen.contains("Unused rules: 1") and screen.contains("a 0 -> 0 R a")
 }
+
+test "? explains the keys, on either screen" {
+  var student = Student.new(increment)
+  before = student.press(each("", "d\t\r"))
+  expect before.contains("? help q quit")
+  expect student.press("?").contains("r reload the file")
+  expect student.press("?") == before
+}
