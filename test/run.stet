@@ -1,7 +1,6 @@
 // Types into the built program, PROGRAM, on a terminal of its own, and checks what it draws.
-//
-// Keep this to starting, a key or two and quitting. Test whole screens with a ui.Session.
 import exec
+import io
 import net
 import settings
 import tasks
@@ -10,12 +9,13 @@ import extra/tui
 // Plays the program's output on `screen`, which is a terminal emulator, until that shows `text`.
 fn wait_for(terminal: net.Conn, edit screen: tui.Pane, text: Str) {
   while not screen.frame(0).text().contains(text) {
-    output = tasks.limit_waits(10s, () => terminal.next()) catch _ { none }
+    output = tasks.limit_waits(60s, () => terminal.next()) catch _ { none }
     _ = screen.push(output else panic("it didn't show {text}, but {screen.frame(0).text()}"))
   }
 }
 
-fn main() {
+// Opens bench.tm. For each turn, it types the keys and waits for the text. Then it quits.
+fn session(turns: [(Str, Str)]) {
   program = settings.program("PROGRAM") else panic("PROGRAM isn't set")
   options = exec.Start {
     input: :terminal,
@@ -28,10 +28,50 @@ fn main() {
   :started(child) = exec.start("{program} bench.tm", options) else panic("it didn't start")
   terminal = Exec.stream(child, :input) else panic("it has no terminal")
   var screen = tui.Pane.new(80, 24, 0)
-  wait_for(terminal, edit screen, "Examples")
+  for (keys, text) in turns {
+    terminal.add(keys.bytes)
+    wait_for(terminal, edit screen, text)
+  }
+
   terminal.add("q".bytes)
 
   // Read to the end, since it can't end while the terminal's buffer is full.
   while tasks.limit_waits(10s, () => terminal.next()) is not none {}
   if not exec.wait_for_end(child) is :exited(0) { panic("it didn't end cleanly") }
+}
+
+fn write_a_machine_and_come_back() {
+  session([
+    ("", "none yet"),
+    ("\ta_ -> halt 1\r", "0 of 1 pass"),
+    ("\r", "Missing rule: start _"),
+    ("e1 S halt\r", "✓ pass"),
+  ])
+  session([("", "1 of 1 pass")])
+}
+
+// One example takes every step of the highest limit, and the other would need one more.
+fn take_a_million_steps() {
+  ones = "1".repeat(999_999)
+  io.save(
+    "bench.tm",
+    """
+      limit 1000000
+      rule a 1 -> 1 R a
+      rule a _ -> _ S halt
+      example {ones} -> halt {ones}
+      example {ones}1 -> halt
+      """,
+  )
+  session([
+    ("", "? undecided"),
+    ("", "1 of 2 pass"),
+    ("\t\r", "Step 1,000,000 of 1,000,000, head at cell 999999"),
+    ("\x1b[H", "Step 0 of 1,000,000, head at cell 0"),
+  ])
+}
+
+fn main() {
+  write_a_machine_and_come_back()
+  take_a_million_steps()
 }
