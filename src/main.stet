@@ -19,7 +19,8 @@ Options is cli.Cli { file as "FILE" }
 const time_to_stop = 5s
 
 // Takes over the terminal, runs the view until it ends, and then puts the terminal back.
-fn run_on_screen(edit workspace: Workspace) -> ui.Ending {
+// Returns the exit code.
+fn run_on_screen(edit workspace: Workspace) -> u8 {
   (ending, received) = terminal.full_screen(time_to_stop, screen => with ScreenIo = screen.io() {
     ui.run(edit workspace, (edit draft, edit provider) => with ui.View = edit provider {
       draft.show()
@@ -28,7 +29,10 @@ fn run_on_screen(edit workspace: Workspace) -> ui.Ending {
 
   // If a signal stopped the program, it exits by that signal once main has returned.
   if received is some(signal) { Signals.exit_with_signal(signal) }
-  ending
+  match ending {
+    :quit => 0
+    :interrupted => 130  // as a shell reports Ctrl-C
+  }
 }
 
 fn main() -> u8 {
@@ -37,20 +41,16 @@ fn main() -> u8 {
     return io.report(1, "turing: {system.unquoted_line(e.message)}")
   }
 
-  ending = run_on_screen(edit workspace) catch e {
-    return io.report(1, "turing: can't use the terminal: {e}")
+  exit_code = run_on_screen(edit workspace) catch e {
+    io.report(1, "turing: can't use the terminal: {e}")
   }
 
+  // The work is saved however the screen ended, even if the terminal failed.
   workspace.save() catch e {
     Console.print(bench_text.format(workspace.app.report.bench))
-    return io.report(
-      1,
-      "turing: your bench is printed above, since it wasn't saved: {system.unquoted_line(e.message)}",
-    )
+    reason = system.unquoted_line(e.message)
+    return io.report(1, "turing: your bench is printed above, since it wasn't saved: {reason}")
   }
 
-  match ending {
-    :quit => 0
-    :interrupted => 130  // as a shell reports Ctrl-C
-  }
+  exit_code
 }
