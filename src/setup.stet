@@ -32,7 +32,11 @@ pub spec fn Setup.head_after(self, steps: Int) -> Int {
 
   if steps <= 0 { return 0 }
   index = @rule_after(steps - 1) else return @head_after(steps - 1)
-  @head_after(steps - 1) + @machine.rules[index].move.offset
+  match @machine.rules[index].move {
+    :left => @head_after(steps - 1) - 1
+    :right => @head_after(steps - 1) + 1
+    :stay => @head_after(steps - 1)
+  }
 }
 
 pub spec fn Setup.symbol_after(self, steps: Int, position: Int) -> Symbol {
