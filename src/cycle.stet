@@ -110,21 +110,18 @@ proof fn step_is_repeated(setup: Setup, cycle: Cycle, visited: Span, steps: Int,
   claim is_in_reach(cycle, visited, setup.head_after(steps))
   claim if is_in_reach(cycle, visited, position) { is_copied(setup, cycle, steps, position) }
 
-  if steps == cycle.since {
-    cell = Cell { position }
-    prove if is_in_reach(cycle, visited, cell.position) {
-      is_copied(setup, cycle, steps, cell.position)
-    }
-
-    return
-  }
+  if steps == cycle.since { return }
 
   step_is_repeated(setup, cycle, visited, steps - 1, position)
   step_is_repeated(setup, cycle, visited, steps - 1, setup.head_after(steps - 1))
+
+  // The step that led here is the one that's taken a lap later.
   prove setup.rule_after(one_lap_later(cycle, steps) - 1) == setup.rule_after(steps - 1)
   if steps >= cycle.until {
     before = steps - (cycle.until - cycle.since)
     step_is_repeated(setup, cycle, visited, before, setup.head_after(before))
+
+    // A rule applied a lap ago, so the machine can't stop now.
     prove setup.rule_after(steps) == setup.rule_after(before)
   }
 }

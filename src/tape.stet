@@ -146,11 +146,7 @@ pub fn Tape.contents(self) -> List<Symbol> {
     start += 1
   }
 
-  while start < end and @at(end - 1) == blank {
-    invariant every cell: Cell { cell.position < end or @symbol(cell.position) == blank }
-
-    end -= 1
-  }
+  while start < end and @at(end - 1) == blank { end -= 1 }
 
   symbols = List.filled_by(end - start, index => @at(start + index))
   prove @holds(symbols, start)
