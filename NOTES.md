@@ -13,3 +13,15 @@
 5. An example passes only when its run ends the way that I said it would.
 6. The lists of missing and unused rules leave none out, and name none wrongly.
 7. My work is never lost silently, and a file that the bench can't read is never overwritten.
+
+## Other rules that a user would notice
+- A machine that stops, or is shown to be endless, on the last step that the limit allows isn't undecided.
+- Cycles are looked for after 1, 3, 7, 15… steps and at the limit. So an endless run may be shown for up to twice the steps that it needed, and its explanation names the last lap.
+- The table has a row for each state that's named, and a column for the blank and each symbol in a rule or an input. Every empty place is a missing rule, even one that can't be reached. Those that examples got stuck on come first.
+- A rule can't be added or moved onto another rule's place.
+- A symbol has to be visible and one column wide. A state's name is one word.
+- An example opens at its last step, and stays at its step when a rule is edited.
+- The strip leaves out steps and cells when a run has more than it has room for. The stacked tapes leave out no steps.
+- A save writes the whole file in the standard layout. The file has no comments, and an unknown line, or a second `start`, `limit` or rule for one place, is refused. With no `start`, the first rule's state is the start.
+- If the file was changed elsewhere, edits aren't saved, and the screen says so. `r` loads that version, and `u` after it puts the student's own back. Work that's still unsaved at the end is printed, and the exit code is 1.
+- Undo lasts until the program ends.
