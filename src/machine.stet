@@ -7,13 +7,19 @@ pub type State = Text
 // The final states. They have no rules, so a machine that enters one stops.
 pub type Stop = accept | reject | halt
 
-pub fn is_final(state: Str) -> Bool { Stop.from_name(state) is not none }
+pub fn is_final(state: Str) -> Bool {
+  claim result == (state == "accept" or state == "reject" or state == "halt")
+
+  Stop.from_name(state) is not none
+}
 
 // In `state` with `reads` under the head, the machine writes, moves and enters `next`.
 pub data Rule { state: State, reads: Symbol, writes: Symbol, move: Move, next: State }
   where not is_final(state)
 
 pub fn Rule.applies(self, state: Str, symbol: Symbol) -> Bool {
+  claim result == (@state == state and @reads == symbol)
+
   @reads == symbol and @state == state
 }
 
@@ -39,8 +45,11 @@ pub fn Machine.find(self, state: Str, symbol: Symbol) -> Size? {
 
 // Adds a rule, in place of any that has the same state and symbol.
 pub fn Machine.set(edit self, rule: Rule) {
-  claim @rules.has(rule)
-  claim every other in old @rules { other.applies(rule.state, rule.reads) or @rules.has(other) }
+  claim @start == old @start
+  claim every other: Rule {
+    @rules.has(other)
+      == (other == rule or ((old @rules).has(other) and not other.applies(rule.state, rule.reads)))
+  }
 
   match @find(rule.state, rule.reads) {
     some(index) => @rules[index] = rule
@@ -49,7 +58,10 @@ pub fn Machine.set(edit self, rule: Rule) {
 }
 
 pub fn Machine.remove(edit self, state: Str, symbol: Symbol) {
-  claim every rule in old @rules { @rules.has(rule) == not rule.applies(state, symbol) }
+  claim @start == old @start
+  claim every rule: Rule {
+    @rules.has(rule) == ((old @rules).has(rule) and not rule.applies(state, symbol))
+  }
 
   if @find(state, symbol) is some(index) { @rules.remove(index) }
 }
