@@ -10,6 +10,8 @@ pub data Bench { machine: Machine, examples: List<Example> = [], step_limit: Ste
 pub fn Bench.new() -> Bench { Bench { machine: Machine.new("start") } }
 
 pub fn Bench.setup(self, example: Example) -> Setup {
+  claim result.machine == @machine and result.input == example.input
+
   Setup { machine: @machine, input: example.input }
 }
 

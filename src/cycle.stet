@@ -15,13 +15,19 @@ pub spec fn goes_on_forever(setup: Setup, cycle: Cycle) -> Bool {
   cycle.since < cycle.until
     and every time: Time { time.steps < 0 or setup.rule_after(time.steps) is not none }
     and every time: Time {
-      time.steps < cycle.since or is_echoed(setup, cycle, time.steps)
+      time.steps < cycle.since
+        or (is_echoed(setup, cycle, time.steps) and is_replayed(setup, cycle, time.steps))
     }
     and (cycle.shift != 0
       or every cell: Cell { is_copied(setup, cycle, cycle.since, cell.position) })
 }
 
 spec fn one_lap_later(cycle: Cycle, steps: Int) -> Int { steps + cycle.until - cycle.since }
+
+// One lap later, the machine applies the same rule.
+spec fn is_replayed(setup: Setup, cycle: Cycle, steps: Int) -> Bool {
+  setup.rule_after(one_lap_later(cycle, steps)) == setup.rule_after(steps)
+}
 
 // One lap later, the machine is in the same state, and its head has moved by the shift.
 spec fn is_echoed(setup: Setup, cycle: Cycle, steps: Int) -> Bool {
@@ -92,10 +98,12 @@ proof fn laps_repeat_forever(setup: Setup, cycle: Cycle, visited: Span) {
 
   prove every time: Time {
     if time.steps >= cycle.since {
-      setup.rule_after(time.steps) is not none and is_echoed(setup, cycle, time.steps)
+      setup.rule_after(time.steps) is not none
+        and is_echoed(setup, cycle, time.steps)
+        and is_replayed(setup, cycle, time.steps)
     }
   } by {
-    step_is_repeated(setup, cycle, visited, time.steps, 0)
+    step_is_repeated(setup, cycle, visited, time.steps, setup.head_after(time.steps))
   }
 }
 

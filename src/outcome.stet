@@ -1,5 +1,5 @@
 // Runs a machine until its fate is known, or it reaches the step limit.
-import ./cycle { Cycle, goes_on_forever }
+import ./cycle { Cycle, Time, goes_on_forever }
 import ./machine { State, Stop, is_final }
 import ./run { Run }
 import ./setup { Setup }
@@ -26,7 +26,7 @@ pub spec fn Outcome.is_true_of(self, setup: Setup, limit: Int) -> Bool {
   is_ending_true = match @ending {
     :stopped(stop) => has_stopped and @state == stop.name
     :stuck => has_stopped and not is_final(@state)
-    :endless(lap) => goes_on_forever(setup, lap)
+    :endless(lap) => goes_on_forever(setup, lap) and @steps == lap.until
     :undecided => not has_stopped and @steps == limit
   }
 
@@ -41,25 +41,39 @@ pub spec fn Outcome.is_true_of(self, setup: Setup, limit: Int) -> Bool {
     }
 }
 
+// Whether the machine would apply no other rule, however long it was left to run.
+pub spec fn Outcome.has_every_rule_of(self, setup: Setup) -> Bool {
+  every time: Time {
+    if time.steps >= 0 and setup.rule_after(time.steps) is some(index) { @used_rules.has(index) }
+  }
+}
+
 pub fn Outcome.of(take setup: Setup, limit: StepLimit) -> Outcome {
   claim result.is_true_of(setup, limit)
 
   // A machine that stops, however late, is never called endless.
   claim if result.ending is :endless(_) {
-    every time: cycle.Time {
+    every time: Time {
       time.steps < 0 or not is_final(setup.state_after(time.steps))
     }
   }
 
+  // Unless the run is undecided, a rule that it didn't use is one that it never would.
+  claim result.ending is :undecided or result.has_every_rule_of(setup)
+
+  spec given = setup
   var run = Run.new(setup)
   ending = run_to_end(edit run, limit)
-  Outcome {
+  outcome = Outcome {
     ending,
     steps: run.steps(),
     state: run.state(),
     tape: run.tape,
     used_rules: Set.of(run.history),
   }
+
+  proof no_rule_is_left_out(outcome, given, limit)
+  outcome
 }
 
 // A search for a cycle rewinds the whole run, so the run doubles in length between searches. None
@@ -74,4 +88,46 @@ fn run_to_end(edit run: Run, limit: StepLimit) -> Ending {
     if cycle.find(run) is some(lap) { return :endless(lap) }
     if run.steps() == limit { return :undecided }
   }
+}
+
+proof fn no_rule_is_left_out(outcome: Outcome, setup: Setup, limit: Int) {
+  require outcome.is_true_of(setup, limit)
+
+  claim outcome.ending is :undecided or outcome.has_every_rule_of(setup)
+
+  if outcome.ending is :undecided { return }
+  prove every time: Time {
+    if time.steps >= 0 and setup.rule_after(time.steps) is some(index) {
+      outcome.used_rules.has(index)
+    }
+  } by {
+    no_new_rule_applies(outcome, setup, limit, time.steps)
+  }
+}
+
+// By induction on the steps: a machine that has stopped stays stopped, and an endless one applies
+// the rule that it did a lap ago.
+proof fn no_new_rule_applies(outcome: Outcome, setup: Setup, limit: Int, steps: Int) {
+  require outcome.is_true_of(setup, limit) and outcome.ending is not :undecided and steps >= 0
+  decreases steps
+
+  claim if setup.rule_after(steps) is some(index) { outcome.used_rules.has(index) }
+
+  if steps < outcome.steps { return }
+  if outcome.ending is :endless(lap) {
+    before = Time { steps: steps - (lap.until - lap.since) }
+    no_new_rule_applies(outcome, setup, limit, before.steps)
+    prove setup.rule_after(steps) == setup.rule_after(before.steps)
+  } else {
+    stays_stopped(setup, outcome.steps, steps)
+  }
+}
+
+proof fn stays_stopped(setup: Setup, stop: Int, steps: Int) {
+  require 0 <= stop <= steps and setup.rule_after(stop) is none
+  decreases steps
+
+  claim setup.rule_after(steps) is none
+
+  if steps > stop { stays_stopped(setup, stop, steps - 1) }
 }

@@ -1,8 +1,10 @@
 // What the bench finds when it runs every example.
 import ./bench { Bench }
+import ./cycle { Time }
 import ./example { Verdict }
 import ./machine { Machine, Rule, State }
 import ./outcome { Outcome }
+import ./setup { Setup }
 import ./tape { Symbol }
 
 // A place in the table, where one rule can go.
@@ -38,6 +40,16 @@ pub type Report {
       == (index < @bench.machine.rules.size
         and every outcome in @outcomes { not outcome.used_rules.has(index) })
   }
+
+  // Unless an example is undecided, it would never apply an unused rule, however long it ran.
+  claim every index, outcome in @outcomes {
+    outcome.ending is :undecided
+      or every unused in @unused { never_applies(@bench.setup(@bench.examples[index]), unused) }
+  }
+
+spec fn never_applies(setup: Setup, rule: Size) -> Bool {
+  every time: Time { time.steps < 0 or setup.rule_after(time.steps) != some(rule) }
+}
 
 spec fn is_empty(machine: Machine, slot: Slot) -> Bool {
   every rule in machine.rules { rule.state != slot.state or rule.reads != slot.symbol }
@@ -78,6 +90,12 @@ fn empty_slots(machine: Machine, states: [State], symbols: [Symbol]) -> List<Slo
 }
 
 fn unused_rules(machine: Machine, outcomes: [Outcome]) -> List<Size> {
+  claim every index: Size {
+    result.has(index)
+      == (index < machine.rules.size
+        and every outcome in outcomes { not outcome.used_rules.has(index) })
+  }
+
   var unused = List<Size>()
   for index in 0..machine.rules.size {
     if not outcomes.any(outcome => outcome.used_rules.has(index)) { unused.push(index) }

@@ -37,3 +37,8 @@ test "a rule is unused until some example applies it, even one that never stops"
   expect report_of(rules, ["11"]).unused == [0]
   expect report_of(rules, ["11", "0"]).unused.is_empty()
 }
+
+test "a rule that's only applied late in an endless run's lap isn't unused" {
+  // The lap has six steps, and the last rule is for a symbol that never comes up.
+  expect report_of("a_1Rb b_1Rc c__Ld d1_Le e1_Sf f__Sa a22Ra", [""]).unused == [6]
+}
