@@ -17,6 +17,7 @@ pub fn Bench.setup(self, example: Example) -> Setup {
 
 // The rows of the table: each state that's named anywhere, apart from the final ones.
 pub fn Bench.states(self) -> List<State> {
+  claim result.all_distinct(state => state)
   claim every state: State {
     result.has(state)
       == (not is_final(state)
@@ -32,6 +33,7 @@ pub fn Bench.states(self) -> List<State> {
 
 // The columns of the table: each symbol that's in a rule or an input, and then the blank.
 pub fn Bench.symbols(self) -> List<Symbol> {
+  claim result.all_distinct(symbol => symbol)
   claim every symbol: Symbol {
     result.has(symbol)
       == (symbol == blank

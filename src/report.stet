@@ -41,6 +41,9 @@ pub type Report {
         and every outcome in @outcomes { not outcome.used_rules.has(index) })
   }
 
+  // Neither list has an entry twice, so their sizes are the numbers of such rules.
+  claim @missing.all_distinct(slot => slot) and @unused.all_distinct(index => index)
+
   // Unless an example is undecided, it would never apply an unused rule, however long it ran.
   claim every index, outcome in @outcomes {
     outcome.ending is :undecided
@@ -74,14 +77,32 @@ pub fn Report.verdict(self, index: Size) -> Verdict {
 }
 
 fn empty_slots(machine: Machine, states: [State], symbols: [Symbol]) -> List<Slot> {
+  proved require states.all_distinct(state => state) and symbols.all_distinct(symbol => symbol)
+
+  claim result.all_distinct(slot => slot)
   claim every slot: Slot {
     result.has(slot)
       == (states.has(slot.state) and symbols.has(slot.symbol) and is_empty(machine, slot))
   }
 
   var slots = List<Slot>()
-  for state in states {
-    for symbol in symbols {
+  for row, state in states {
+    invariant slots.all_distinct(slot => slot)
+    invariant every slot: Slot {
+      slots.has(slot)
+        == (states[..row].has(slot.state) and symbols.has(slot.symbol) and is_empty(machine, slot))
+    }
+
+    for column, symbol in symbols {
+      invariant slots.all_distinct(slot => slot)
+      invariant every slot: Slot {
+        slots.has(slot)
+          == (is_empty(machine, slot)
+            and ((states[..row].has(slot.state) and symbols.has(slot.symbol))
+              or (slot.state == state and symbols[..column].has(slot.symbol))))
+      }
+
+      prove not slots.has(Slot { state, symbol })
       if machine.find(state, symbol) is none { slots.push(Slot { state, symbol }) }
     }
   }
@@ -90,6 +111,7 @@ fn empty_slots(machine: Machine, states: [State], symbols: [Symbol]) -> List<Slo
 }
 
 fn unused_rules(machine: Machine, outcomes: [Outcome]) -> List<Size> {
+  claim result.all_distinct(index => index)
   claim every index: Size {
     result.has(index)
       == (index < machine.rules.size
