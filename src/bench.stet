@@ -15,14 +15,22 @@ pub fn Bench.setup(self, example: Example) -> Setup {
   Setup { machine: @machine, input: example.input }
 }
 
+pub spec fn Bench.names_state(self, state: Str) -> Bool {
+  state == @machine.start
+    or any rule in @machine.rules { state == rule.state or state == rule.next }
+}
+
+pub spec fn Bench.names_symbol(self, symbol: Symbol) -> Bool {
+  symbol == blank
+    or any rule in @machine.rules { symbol == rule.reads or symbol == rule.writes }
+    or any example in @examples { example.input.has(symbol) }
+}
+
 // The rows of the table: each state that's named anywhere, apart from the final ones.
 pub fn Bench.states(self) -> List<State> {
   claim result.all_distinct(state => state)
   claim every state: State {
-    result.has(state)
-      == (not is_final(state)
-        and (state == @machine.start
-          or any rule in @machine.rules { state == rule.state or state == rule.next }))
+    result.has(state) == (@names_state(state) and not is_final(state))
   }
 
   var named = Set.of(@machine.rules.map(rule => rule.state))
@@ -34,12 +42,7 @@ pub fn Bench.states(self) -> List<State> {
 // The columns of the table: each symbol that's in a rule or an input, and then the blank.
 pub fn Bench.symbols(self) -> List<Symbol> {
   claim result.all_distinct(symbol => symbol)
-  claim every symbol: Symbol {
-    result.has(symbol)
-      == (symbol == blank
-        or any rule in @machine.rules { symbol == rule.reads or symbol == rule.writes }
-        or any example in @examples { example.input.has(symbol) })
-  }
+  claim every symbol: Symbol { result.has(symbol) == @names_symbol(symbol) }
 
   var named = Set.of([blank])
   for index, example in @examples {
@@ -54,4 +57,15 @@ pub fn Bench.symbols(self) -> List<Symbol> {
   named.extend(@machine.rules.map(rule => rule.reads))
   named.extend(@machine.rules.map(rule => rule.writes))
   named.keys().sorted_by(symbol => (symbol == blank, symbol))
+}
+
+// A run only enters states that the bench names, and its tape only holds symbols that it names.
+pub proof fn stays_in_table(bench: Bench, example: Example, steps: Int, position: Int) {
+  require bench.examples.has(example) and steps >= 0
+  decreases steps
+
+  claim bench.names_state(bench.setup(example).state_after(steps))
+  claim bench.names_symbol(bench.setup(example).symbol_after(steps, position))
+
+  if steps > 0 { stays_in_table(bench, example, steps - 1, position) }
 }

@@ -3,7 +3,7 @@ import extra/term_ui as ui
 import ./app { App }
 import ./look
 import ./notation
-import ./report { Report, Slot, stuck_count }
+import ./report { Report, Slot }
 
 pub fn show(edit app: App, max_rows: Size) {
   rows = min(max(app.report.missing.size, app.report.unused.size), max_rows)
@@ -27,7 +27,7 @@ fn missing_rules(edit app: App, height: ui.Length) {
 }
 
 fn missing_rule(report: Report, slot: Slot) {
-  stuck = stuck_count(report.outcomes, slot)
+  stuck = report.needed_by(slot)
   if stuck == 0 { return ui.label("{slot.state} {slot.symbol}") }
   examples = stuck.with_noun("example", "examples")
   ui.label("{slot.state} {slot.symbol}  needed by {examples}", style: look.bad)

@@ -2,7 +2,7 @@
 import ./cycle { Cycle, Time, goes_on_forever }
 import ./machine { State, Stop, is_final }
 import ./run { Run }
-import ./setup { Setup }
+import ./setup { Setup, stays_stopped }
 import ./tape { Tape }
 
 // Every example is run again after each edit, while the screen waits.
@@ -121,13 +121,4 @@ proof fn no_new_rule_applies(outcome: Outcome, setup: Setup, limit: Int, steps: 
   } else {
     stays_stopped(setup, outcome.steps, steps)
   }
-}
-
-proof fn stays_stopped(setup: Setup, stop: Int, steps: Int) {
-  require 0 <= stop <= steps and setup.rule_after(stop) is none
-  decreases steps
-
-  claim setup.rule_after(steps) is none
-
-  if steps > stop { stays_stopped(setup, stop, steps - 1) }
 }

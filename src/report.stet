@@ -1,10 +1,10 @@
 // What the bench finds when it runs every example.
-import ./bench { Bench }
+import ./bench { Bench, stays_in_table }
 import ./cycle { Time }
-import ./example { Verdict }
-import ./machine { Machine, Rule, State }
+import ./example { Example, Verdict }
+import ./machine { Machine, Rule, State, is_final }
 import ./outcome { Outcome }
-import ./setup { Setup }
+import ./setup { Setup, stays_stopped }
 import ./tape { Symbol }
 
 // A place in the table, where one rule can go.
@@ -30,8 +30,12 @@ pub type Report {
 
   // **Missing rules.** These are just the places in the table that are empty.
   claim every slot: Slot {
-    @missing.has(slot)
-      == (@states.has(slot.state) and @symbols.has(slot.symbol) and is_empty(@bench.machine, slot))
+    @missing.has(slot) == (is_in_table(@bench, slot) and is_empty(@bench.machine, slot))
+  }
+
+  // Those that more examples needed come first.
+  claim every index in 1..@missing.size {
+    stuck_count(@outcomes, @missing[index - 1]) >= stuck_count(@outcomes, @missing[index])
   }
 
   // **Unused rules.** These are the indexes of just the rules that no example applied.
@@ -54,6 +58,19 @@ spec fn never_applies(setup: Setup, rule: Size) -> Bool {
   every time: Time { time.steps < 0 or setup.rule_after(time.steps) != some(rule) }
 }
 
+// Whether the example's run comes to this slot within the step limit, and finds no rule there.
+pub spec fn needs(bench: Bench, example: Example, slot: Slot) -> Bool {
+  setup = bench.setup(example)
+  setup.rule_after(bench.step_limit) is none
+    and setup.state_after(bench.step_limit) == slot.state
+    and setup.symbol_read_after(bench.step_limit) == slot.symbol
+    and not is_final(slot.state)
+}
+
+spec fn is_in_table(bench: Bench, slot: Slot) -> Bool {
+  bench.names_state(slot.state) and not is_final(slot.state) and bench.names_symbol(slot.symbol)
+}
+
 spec fn is_empty(machine: Machine, slot: Slot) -> Bool {
   every rule in machine.rules { rule.state != slot.state or rule.reads != slot.symbol }
 }
@@ -74,6 +91,23 @@ pub fn Report.of(take bench: Bench) -> Report {
 
 pub fn Report.verdict(self, index: Size) -> Verdict {
   @bench.examples[index].verdict(@outcomes[index])
+}
+
+// How many of the examples got stuck for want of a rule in this slot.
+pub fn Report.needed_by(self, slot: Slot) -> Size {
+  claim result == @bench.examples.count(example => needs(@bench, example, slot))
+
+  // A rule that an example needed is never left off the list, for want of a row or a column.
+  claim if result > 0 { @missing.has(slot) }
+
+  prove every index, example in @bench.examples {
+    is_stuck_at(@outcomes[index], slot) == needs(@bench, example, slot)
+      and if needs(@bench, example, slot) { @missing.has(slot) }
+  } by {
+    stuck_means_needed(@bench, example, @outcomes[index], slot)
+  }
+
+  stuck_count(@outcomes, slot)
 }
 
 fn empty_slots(machine: Machine, states: [State], symbols: [Symbol]) -> List<Slot> {
@@ -126,11 +160,33 @@ fn unused_rules(machine: Machine, outcomes: [Outcome]) -> List<Size> {
   unused
 }
 
-// How many of the runs got stuck for want of a rule in this slot.
-pub fn stuck_count(outcomes: [Outcome], slot: Slot) -> Size {
-  outcomes.count(
-    outcome => outcome.ending is :stuck
-      and outcome.state == slot.state
-      and outcome.tape.under_head == slot.symbol
-  )
+fn stuck_count(outcomes: [Outcome], slot: Slot) -> Size {
+  outcomes.count(outcome => is_stuck_at(outcome, slot))
+}
+
+fn is_stuck_at(outcome: Outcome, slot: Slot) -> Bool {
+  outcome.ending is :stuck
+    and outcome.state == slot.state
+    and outcome.tape.under_head == slot.symbol
+}
+
+proof fn stuck_means_needed(bench: Bench, example: Example, outcome: Outcome, slot: Slot) {
+  require bench.examples.has(example)
+  require outcome.is_true_of(bench.setup(example), bench.step_limit)
+
+  claim is_stuck_at(outcome, slot) == needs(bench, example, slot)
+  claim if needs(bench, example, slot) {
+    is_in_table(bench, slot) and is_empty(bench.machine, slot)
+  }
+
+  setup = bench.setup(example)
+  stays_in_table(bench, example, bench.step_limit, setup.head_after(bench.step_limit))
+  if setup.rule_after(outcome.steps) is none {
+    stays_stopped(setup, outcome.steps, bench.step_limit)
+  }
+
+  prove outcome.tape.under_head == outcome.tape.symbol(outcome.tape.head)
+  prove if outcome.ending is :endless(_) {
+    setup.rule_after(Time { steps: bench.step_limit }.steps) is not none
+  }
 }

@@ -59,3 +59,19 @@ pub spec fn Setup.reaches(self, steps: Int, state: Str, tape: Tape) -> Bool {
     tape.symbol(cell.position) == @symbol_after(steps, cell.position)
   }
 }
+
+pub spec fn Setup.symbol_read_after(self, steps: Int) -> Symbol {
+  @symbol_after(steps, @head_after(steps))
+}
+
+// A machine that has no rule to apply never has one again, and stays where it is.
+pub proof fn stays_stopped(setup: Setup, stop: Int, steps: Int) {
+  require 0 <= stop <= steps and setup.rule_after(stop) is none
+  decreases steps
+
+  claim setup.rule_after(steps) is none
+  claim setup.state_after(steps) == setup.state_after(stop)
+  claim setup.symbol_read_after(steps) == setup.symbol_read_after(stop)
+
+  if steps > stop { stays_stopped(setup, stop, steps - 1) }
+}

@@ -4,7 +4,7 @@ import extra/tui { Frame, Style }
 import ./app { App, Selection }
 import ./look
 import ./notation
-import ./report { Report, Slot, stuck_count }
+import ./report { Report, Slot }
 
 const gap = 2
 
@@ -74,5 +74,5 @@ fn slot_text(report: Report, slot: Slot) -> (Text, Style) {
     return (notation.action_text(machine.rules[index]), style)
   }
 
-  if stuck_count(report.outcomes, slot) > 0 { ("missing", look.bad) } else { ("·", look.muted) }
+  if report.needed_by(slot) > 0 { ("missing", look.bad) } else { ("·", look.muted) }
 }

@@ -47,3 +47,13 @@ test "? explains the keys, on either screen" {
   expect student.press("?").contains("r reload the file")
   expect student.press("?") == before
 }
+
+test "each missing rule says how many examples needed it, and the most needed is first" {
+  examples = ["11", "1", "1", "0"].map(input => "example {input} -> halt").join("\n")
+  var student =
+    Student.new("rule a 1 -> 1 R b\nrule a 0 -> 0 S halt\nrule b 0 -> 0 R b\n{examples}")
+  screen = student.press("")
+  expect screen.contains("Missing rules: 3") and screen.contains("Unused rules: 1")
+  listed = screen.lines().last_items(5)[..3].map(line => line.split_text("│").list()[1].trim())
+  expect listed == ["b _ needed by 2 examples", "b 1 needed by 1 example", "a _"]
+}
