@@ -1,4 +1,6 @@
 // Recognizes two kinds of run that never stop.
+part proofs/cycle
+
 import ./run { Run }
 import ./setup { Setup }
 import ./tape { Cell, Span }
@@ -53,7 +55,7 @@ spec fn is_first_lap(setup: Setup, cycle: Cycle, visited: Span) -> Bool {
     and is_echoed(setup, cycle, cycle.since)
     and every steps in 0..cycle.until { setup.rule_after(steps) is not none }
     and every steps in cycle.since..cycle.until {
-      visited.first <= setup.head_after(steps) <= visited.last
+      is_in_reach(cycle, visited, setup.head_after(steps))
     }
     and every cell: Cell {
       if is_in_reach(cycle, visited, cell.position) {
@@ -62,11 +64,21 @@ spec fn is_first_lap(setup: Setup, cycle: Cycle, visited: Span) -> Bool {
     }
 }
 
+// Whether the machine has repeated a configuration, or finished a lap of a march, by this step.
+pub spec fn has_lap_by(setup: Setup, steps: Int) -> Bool {
+  any cycle: Cycle {
+    any visited: Span { cycle.until <= steps and is_first_lap(setup, cycle, visited) }
+  }
+}
+
 // Looks back through the run for the shortest lap that ends at its current step.
 pub fn find(run: Run) -> Cycle? {
   claim if result is some(cycle) {
     cycle.until == run.steps() and goes_on_forever(run.setup, cycle)
   }
+
+  // No lap is missed, even one that ended earlier.
+  claim (result is not none) == has_lap_by(run.setup, run.steps())
 
   var earlier = copy run, visited = Span { first: run.tape.head, last: run.tape.head }
   while earlier.step_back() {
@@ -75,19 +87,42 @@ pub fn find(run: Run) -> Cycle? {
       visited.first <= run.setup.head_after(steps) <= visited.last
     }
 
+    invariant any steps in earlier.steps()..=run.steps() {
+      run.setup.head_after(steps) == visited.first
+    }
+
+    invariant any steps in earlier.steps()..=run.steps() {
+      run.setup.head_after(steps) == visited.last
+    }
+
+    invariant every since in earlier.steps()..run.steps() {
+      has_no_lap_between(run.setup, since, run.steps())
+    }
+
     head = earlier.tape.head
     visited = visited.including(head)
     shift = run.tape.head - head
-    left_reach = if shift > 0 { some(head - visited.first) } else { none }
-    right_reach = if shift < 0 { some(visited.last - head) } else { none }
+    left_reach: Size? = if shift > 0 { head - visited.first } else { none }
+    right_reach: Size? = if shift < 0 { visited.last - head } else { none }
     if earlier.state() == run.state()
         and earlier.tape.looks_like(run.tape, left_reach, right_reach) {
       cycle = Cycle { since: earlier.steps(), until: run.steps(), shift }
       proof laps_repeat_forever(run.setup, cycle, visited)
       return cycle
     }
+
+    prove every lap: Cycle {
+      every bounds: Span {
+        if lap.since == earlier.steps() and lap.until == run.steps() {
+          not is_first_lap(run.setup, lap, bounds)
+        }
+      }
+    } by {
+      lap_looks_the_same(earlier, run, lap, bounds, visited, left_reach, right_reach)
+    }
   }
 
+  proof no_lap_ended_earlier(run.setup, run.steps())
   none
 }
 

@@ -1,4 +1,5 @@
 // A tape that has no end in either direction, and the head on it.
+part proofs/tape
 
 pub type Symbol = Char
 
@@ -155,16 +156,10 @@ pub fn Tape.contents(self) -> List<Symbol> {
 
 // Whether two tapes look the same from their heads, for so many cells on each side. A reach of none
 // has no end.
-pub fn Tape.looks_like(self, other: Tape, left_reach: Int?, right_reach: Int?) -> Bool {
-  claim if result {
-    every cell: Cell {
-      if is_within(@head - cell.position, left_reach)
-          and is_within(cell.position - @head, right_reach) {
-        other.symbol(cell.position + other.head - @head) == @symbol(cell.position)
-      }
-    }
-  }
+pub fn Tape.looks_like(self, other: Tape, left_reach: Size?, right_reach: Size?) -> Bool {
+  claim result == @matches(other, left_reach, right_reach)
 
+  proof matching_tapes_have_matching_sides(self, other, left_reach, right_reach)
   if @under_head != other.under_head { return false }
 
   // Sizes settle nearly every comparison, which keeps a search of a long run from being quadratic.
@@ -173,20 +168,33 @@ pub fn Tape.looks_like(self, other: Tape, left_reach: Int?, right_reach: Int?) -
   sides_agree(@left, other.left, left_reach) and sides_agree(@right, other.right, right_reach)
 }
 
-pub spec fn is_within(distance: Int, reach: Int?) -> Bool {
+pub spec fn Tape.matches(self, other: Tape, left_reach: Size?, right_reach: Size?) -> Bool {
+  every cell: Cell {
+    if is_within(@head - cell.position, left_reach)
+        and is_within(cell.position - @head, right_reach) {
+      other.symbol(cell.position + other.head - @head) == @symbol(cell.position)
+    }
+  }
+}
+
+pub spec fn is_within(distance: Int, reach: Size?) -> Bool {
   if reach is some(limit) { distance <= limit } else { true }
 }
 
-fn sides_agree(one: [Symbol], other: [Symbol], reach: Int?) -> Bool {
-  claim if result {
-    every distance in 1..=max(one.size, other.size) {
-      if is_within(distance, reach) { at_distance(one, distance) == at_distance(other, distance) }
-    }
+spec fn sides_match(one: [Symbol], other: [Symbol], reach: Size?) -> Bool {
+  every distance in 1..=max(one.size, other.size) {
+    if is_within(distance, reach) { at_distance(one, distance) == at_distance(other, distance) }
   }
+}
+
+fn sides_agree(one: [Symbol], other: [Symbol], reach: Size?) -> Bool {
+  claim if result { sides_match(one, other, reach) }
+  claim if reach is not none and sides_match(one, other, reach) { result }
 
   limit = reach else return one == other
   for distance in 1..limit + 1 {
     if (one.get(one.size - distance) else blank) != (other.get(other.size - distance) else blank) {
+      prove at_distance(one, distance) != at_distance(other, distance)
       return false
     }
   }
