@@ -1,5 +1,5 @@
 // Runs a machine until its fate is known, or it reaches the step limit.
-import ./cycle { Cycle, Time, goes_on_forever }
+import ./cycle { Cycle, Time, goes_on_forever, has_lap_by }
 import ./machine { State, Stop, is_final }
 import ./run { Run }
 import ./setup { Setup, stays_stopped }
@@ -27,7 +27,7 @@ pub spec fn Outcome.is_true_of(self, setup: Setup, limit: Int) -> Bool {
     :stopped(stop) => has_stopped and @state == stop.name
     :stuck => has_stopped and not is_final(@state)
     :endless(lap) => goes_on_forever(setup, lap) and @steps == lap.until
-    :undecided => not has_stopped and @steps == limit
+    :undecided => not has_stopped and @steps == limit and not has_lap_by(setup, limit)
   }
 
   is_ending_true
@@ -49,6 +49,7 @@ pub spec fn Outcome.has_every_rule_of(self, setup: Setup) -> Bool {
 }
 
 pub fn Outcome.of(take setup: Setup, limit: StepLimit) -> Outcome {
+  claim terminates
   claim result.is_true_of(setup, limit)
 
   // A machine that stops, however late, is never called endless.
@@ -57,6 +58,9 @@ pub fn Outcome.of(take setup: Setup, limit: StepLimit) -> Outcome {
       time.steps < 0 or not is_final(setup.state_after(time.steps))
     }
   }
+
+  // An endless run is cut off before it has taken twice the steps that it needed.
+  claim if result.ending is :endless(_) { not has_lap_by(setup, result.steps / 2) }
 
   // Unless the run is undecided, a rule that it didn't use is one that it never would.
   claim result.ending is :undecided or result.has_every_rule_of(setup)
@@ -79,7 +83,13 @@ pub fn Outcome.of(take setup: Setup, limit: StepLimit) -> Outcome {
 // A search for a cycle rewinds the whole run, so the run doubles in length between searches. None
 // is missed that way, since a machine that has entered a cycle is still in it at every later step.
 fn run_to_end(edit run: Run, limit: StepLimit) -> Ending {
+  proved require run.steps() == 0
+
   loop {
+    invariant run.setup == old run.setup and run.steps() < limit
+    invariant not has_lap_by(run.setup, run.steps())
+    decreases limit - run.steps()
+
     run.seek(min(2 * run.steps() + 1, limit))
     if run.active_rule() is none {
       return :stopped(Stop.from_name(run.state()) else return :stuck)
