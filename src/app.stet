@@ -7,13 +7,14 @@ import ./prompt { Prompt, Topic }
 import ./replay { Replay }
 import ./report { Report, Slot }
 
-pub data App {
-  report: Frozen<Report>,  // The whole App is copied for each key, and a report can be large.
-  past: List<Frozen<Bench>> = [],
-  selected: Selection = Selection {},
-  prompt: Prompt? = none,
-  replay: Replay? = none,
-  shows_help: Bool = false,
+pub type App {
+  // The whole App is copied for each key, and a report can be large.
+  pub readonly report: Frozen<Report>,
+  pub readonly past: List<Frozen<Bench>> = [],
+  pub selected: Selection = Selection {},
+  pub prompt: Prompt? = none,
+  pub replay: Replay? = none,
+  pub shows_help: Bool = false,
 }
 
 // The cursor's place in the table, and in each list.
@@ -44,8 +45,25 @@ fn App.put_cursor(edit self, slot: Slot) {
     @report.symbols.find(slot.symbol) else min(@selected.column, @report.symbols.size - 1)
 }
 
+// Whether an example that was open has followed an edit. It stays at its step as far as the new run
+// allows, unless the edit changed the examples themselves.
+spec fn App.replay_follows(self, before: App) -> Bool {
+  if @report.bench.examples != before.report.bench.examples { return @replay is none }
+  earlier = before.replay else return @replay is none
+  @replay is some(replay)
+    and replay.is_from(@report.value)
+    and replay.example == earlier.example
+    and replay.run.steps() == min(earlier.run.steps(), replay.last_step)
+}
+
 // Every edit goes through here, so that it's tested at once and can be undone.
 pub fn App.change(edit self, edit_bench: fn(edit Bench)) {
+  claim if @report.bench == old @report.bench {
+    identical(self, old self)
+  } else {
+    @replay_follows(old self) and @past == old @past + [Frozen.of(old @report.bench)]
+  }
+
   var bench = @report.bench
   edit_bench(edit bench)
   if bench == @report.bench { return }
@@ -54,11 +72,18 @@ pub fn App.change(edit self, edit_bench: fn(edit Bench)) {
 }
 
 pub fn App.undo(edit self) {
+  claim if (old @past).last() is some(bench) {
+    @report.bench == bench.value and @past + [bench] == old @past and @replay_follows(old self)
+  } else {
+    identical(self, old self)
+  }
+
   if @past.pop() is some(bench) { @retest(bench.value) }
 }
 
-// An open example stays at its step, unless the edit changed the examples themselves.
 fn App.retest(edit self, take bench: Bench) {
+  claim @report.bench == bench and @past == old @past and @replay_follows(old self)
+
   slot = @cursor()
   if bench.examples != @report.bench.examples { @replay = none }
   @report = Frozen.of(Report.of(bench))

@@ -15,13 +15,39 @@ pub type Replay {
   pub scrolled_to: Int? = none,
   pub is_playing: Bool = false,
 }
+  // The run can be wound to any step up to the last, and is never past it.
+  claim @run.steps() <= @last_step
+  claim every step in 0..@last_step { @run.setup.rule_after(step) is not none }
+
+  // The head can always be brought into view.
+  claim every step in 0..=@last_step {
+    @extent.first <= @run.setup.head_after(step) <= @extent.last
+  }
+
+// Whether this is the run that the report judged, and not one of an earlier table.
+pub spec fn Replay.is_from(self, report: Report) -> Bool {
+  @example < report.outcomes.size
+    and @run.setup == report.bench.setup(report.bench.examples[@example])
+    and @last_step == report.outcomes[@example].steps
+}
 
 // It opens at the last step, which is where a failure shows.
 pub fn Replay.new(report: Report, example: Size) -> Replay {
+  claim result.example == example and result.is_from(report)
+  claim result.run.steps() == result.last_step
+
   last_step = report.outcomes[example].steps
   var run = Run.new(report.bench.setup(report.bench.examples[example]))
   var extent = run.tape.extent()
-  while run.steps() < last_step and run.step_forward() { extent = extent.including(run.tape.head) }
+  while run.steps() < last_step and run.step_forward() {
+    invariant run.steps() <= last_step
+      and run.setup == report.bench.setup(report.bench.examples[example])
+    invariant every step in 0..=run.steps() {
+      extent.first <= run.setup.head_after(step) <= extent.last
+    }
+
+    extent = extent.including(run.tape.head)
+  }
 
   strip = Frozen.of(Strip.of(run, extent))
   Replay { example, run, last_step, extent, strip }
@@ -29,6 +55,9 @@ pub fn Replay.new(report: Report, example: Size) -> Replay {
 
 // A step beyond either end of the run means that end.
 pub fn Replay.go_to(edit self, step: Int) {
+  claim @run.steps() == min(max(step, 0), @last_step)
+  claim @example == old @example and @run.setup == old @run.setup and @last_step == old @last_step
+
   @run.seek(step.clamp(0, @last_step))
   @scrolled_to = none
   @is_playing = false
@@ -48,4 +77,9 @@ pub fn Replay.play_one_step(edit self) {
 }
 
 // Where the table has the active rule, or lacks it.
-pub fn Replay.slot(self) -> Slot { Slot { state: @run.state(), symbol: @run.tape.under_head } }
+pub fn Replay.slot(self) -> Slot {
+  claim result.state == @run.setup.state_after(@run.steps())
+  claim result.symbol == @run.setup.symbol_read_after(@run.steps())
+
+  Slot { state: @run.state(), symbol: @run.tape.under_head }
+}
