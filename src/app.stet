@@ -95,9 +95,19 @@ fn App.retest(edit self, take bench: Bench) {
   }
 }
 
-pub fn App.open_example(edit self, index: Size) { @replay = Replay.new(@report.value, index) }
+pub fn App.open_example(edit self, index: Size) {
+  claim @replay is some(replay) and replay.example == index and replay.is_from(@report.value)
+
+  @replay = Replay.new(@report.value, index)
+}
+
+spec fn App.has_rule(self, rule: Rule) -> Bool { @report.bench.machine.rules.has(rule) }
 
 pub fn App.remove_rule(edit self, slot: Slot) {
+  claim every rule: Rule {
+    @has_rule(rule) == ((old self).has_rule(rule) and Slot.of(rule) != slot)
+  }
+
   @change(bench => bench.machine.remove(slot.state, slot.symbol))
 }
 
@@ -132,6 +142,18 @@ fn App.apply(edit self, answer: Prompt) {
 
 // The rule takes the place of the one that was being edited, and never of another.
 fn App.put_rule(edit self, edited: Slot?, rule: Rule) {
+  claim fails == any other in old @report.bench.machine.rules {
+    Slot.of(other) == Slot.of(rule) and Slot.of(other) != edited
+  }
+
+  claim if fails { identical(self, old self) }
+  claim if succeeds {
+    every other: Rule {
+      @has_rule(other)
+        == (other == rule or ((old self).has_rule(other) and Slot.of(other) != edited))
+    }
+  }
+
   slot = Slot.of(rule)
   if edited != slot and @report.bench.machine.find(slot.state, slot.symbol) is not none {
     fail Mistake { message: "There's already a rule for {slot.state} {slot.symbol}." }

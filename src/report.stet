@@ -58,6 +58,15 @@ spec fn never_applies(setup: Setup, rule: Size) -> Bool {
   every time: Time { time.steps < 0 or setup.rule_after(time.steps) != some(rule) }
 }
 
+// This leaves out the final tape, which `Example.verdict` has a claim on.
+spec fn ends_as_expected(bench: Bench, example: Example) -> Bool {
+  setup = bench.setup(example)
+  match example.expected {
+    :endless => every time: Time { time.steps < 0 or setup.rule_after(time.steps) is not none }
+    :stops(stop, _) => any steps in 0..=bench.step_limit { setup.state_after(steps) == stop.name }
+  }
+}
+
 // Whether the example's run comes to this slot within the step limit, and finds no rule there.
 pub spec fn needs(bench: Bench, example: Example, slot: Slot) -> Bool {
   setup = bench.setup(example)
@@ -90,6 +99,9 @@ pub fn Report.of(take bench: Bench) -> Report {
 }
 
 pub fn Report.verdict(self, index: Size) -> Verdict {
+  // An example never passes on the strength of another's run.
+  claim if result == :passed { ends_as_expected(@bench, @bench.examples[index]) }
+
   @bench.examples[index].verdict(@outcomes[index])
 }
 
