@@ -66,20 +66,22 @@ fn fitted(size: Int, room: Int) -> Int {
   if size <= room { room / size * size } else { room }
 }
 
+// If the head's own cell is left out, the head takes the place of the nearest one on its left. So
+// nothing is ever shown on the wrong side of it.
 fn Strip.pixel(self, x: Int, y: Int, width: Int, height: Int) -> Pixel {
   sample = @samples[rescale(y, height, @samples.size)]
-  (head, cells) = (sample.head - @extent.first, @extent.size())
-  is_head = if cells <= width {
-    rescale(x, width, cells) == head
-  } else {
-    rescale(head, cells, width) == x
-  }
+  columns = sample.symbols.size
+  position = @position_at(x, width, columns)
+  is_head = position == sample.head
+    or (position < sample.head
+      and (x == width - 1 or sample.head < @position_at(x + 1, width, columns)))
 
-  if is_head {
-    :head
-  } else {
-    :symbol(sample.symbols[rescale(x, width, sample.symbols.size)])
-  }
+  if is_head { :head } else { :symbol(sample.symbols[rescale(x, width, columns)]) }
+}
+
+// The cell that a pixel shows, when each sample has this many columns.
+fn Strip.position_at(self, x: Int, width: Int, columns: Int) -> Int {
+  @extent.first + rescale(rescale(x, width, columns), columns, @extent.size())
 }
 
 fn color(pixel: Pixel, symbols: [Symbol]) -> Color? {
