@@ -65,6 +65,8 @@ data Window { first: Int, cells: Int, left: Int, cell_width: Int }
 
 fn Window.column(self, position: Int) -> Int { @left + (position - @first) * @cell_width }
 
+fn Window.shows(self, position: Int) -> Bool { @first <= position < @first + @cells }
+
 fn Window.of(replay: Replay, report: Report, columns: Size) -> Window {
   left = min(step_width(replay) + look.state_width(report) + 3, columns / 2)
   extent = replay.extent
@@ -102,7 +104,8 @@ fn draw_stack(edit frame: Frame, replay: Replay, window: Window, symbols: [Symbo
     frame.put(frame.columns - "more >".size, bottom, "more >", look.muted)
   }
 
-  frame.put(window.column(replay.run.tape.head), bottom, "▲", look.strong)
+  head = replay.run.tape.head
+  if window.shows(head) { frame.put(window.column(head), bottom, "▲", look.strong) }
 
   var run = copy replay.run
   for row in reverse 0..bottom {

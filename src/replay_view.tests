@@ -1,3 +1,5 @@
+import ./helpers { short_setup }
+import ./plain_replay { Scene }
 import ./student { Student, down, end, escape, fates, home, increment, left, right }
 
 fn opened(file: Str, example: Size) -> Student {
@@ -68,4 +70,28 @@ test "a long tape follows the head, and can be scrolled away from it" {
   expect not student.press("").contains("_$11")
   expect student.press("<<<<").contains("_$11")
   for _ in 0..=100 { expect student.press(left).contains("▲") }
+}
+
+// The machine walks right over more symbols than the screen has room for.
+test "wherever a tape is scrolled, the head is marked at its own cell or not at all" {
+  input = "1122121".repeat(9)
+  setup = short_setup("a12Ra a21Ra", input)
+  var student = opened("rule a 1 -> 2 R a\nrule a 2 -> 1 R a\nexample {input} -> halt", 0)
+  for step in 0..=input.size {
+    var scene = Scene {
+      setup,
+      symbols: "12_".char_list(),
+      step,
+      last_step: input.size,
+      first_cell: none,
+    }
+
+    student.press(if step == 0 { home } else { right })
+    count = scene.expect_on(student.frame()).count
+    for (keys, first_cell) in [("<<", -1), (">>", input.size + 2 - count)] {
+      student.press(keys)
+      scene.first_cell = first_cell
+      scene.expect_on(student.frame())
+    }
+  }
 }
