@@ -1,0 +1,186 @@
+// A student works on an open example, and the screen is checked after all that she does.
+import random
+import system { FakeDisk }
+import extra/tui { Frame }
+import ./bench { Bench }
+import ./bench_text
+import ./example { Example }
+import ./helpers { plain_history, random_setup }
+import ./machine { Rule, is_final }
+import ./notation
+import ./outcome { Outcome }
+import ./plain_replay { Scene, Shown }
+import ./plain_strip { plain_extent }
+import ./student { clear_line, end, home, left, right }
+import ./tape { Move }
+
+with Fs, Disk, FileInfo, FileControl = FakeDisk.new()
+
+type Action =
+  | back
+  | forward
+  | leap_back
+  | leap_forward
+  | to_start
+  | to_end
+  | play
+  | scroll_left
+  | scroll_right
+  | write_rule
+  | set_limit
+  | undo
+  | reload
+
+// `benches`, `step` and `first_cell` are a model of what the workspace should be showing.
+type Desk {
+  workspace: Workspace,
+  session: ui.Session,
+  benches: List<Bench>,
+  step: Int = 0,
+  first_cell: Int? = none,
+}
+
+fn write_file(bench: Bench) { Fs.files["bench.tm"] = bench_text.format(bench).into_bytes() }
+
+fn Desk.open(bench: Bench, size: (Int, Int)) -> Desk {
+  write_file(bench)
+  var desk = Desk {
+    workspace: Workspace.open("bench.tm"),
+    session: ui.Session.new(size),
+    benches: [bench],
+  }
+
+  desk.press("\t\r")
+  desk.step = desk.scene().last_step
+  desk
+}
+
+fn Desk.frame(edit self) -> Frame {
+  @session.render((edit provider) => with ui.View = edit provider { @workspace.show() })
+}
+
+fn Desk.press(edit self, keys: Str) {
+  _ = @frame()
+  @session.send_keys(keys, uses_alt: false)
+  _ = @frame()
+}
+
+fn Desk.bench(self) -> Bench { @benches[@benches.size - 1] }
+
+fn Desk.scene(self) -> Scene {
+  bench = @bench()
+  setup = bench.setup(bench.examples[0])
+  last_step = Outcome.of(setup, bench.step_limit).steps
+  Scene { setup, symbols: bench.symbols(), step: @step, last_step, first_cell: @first_cell }
+}
+
+// The tape follows the head again after each of these.
+fn Desk.go_to(edit self, step: Int, keys: Str) {
+  @press(keys)
+  @step = step.clamp(0, @scene().last_step)
+  @first_cell = none
+}
+
+fn Desk.change_to(edit self, bench: Bench, keys: Str) {
+  if bench == @bench() { return @press(keys) }
+  @benches.push(bench)
+  @go_to(@step, keys)
+}
+
+// The tape scrolls until one blank shows beyond its end.
+fn Desk.scroll(edit self, shown: Shown, direction: Int, keys: Str) {
+  @press(keys)
+  scene = @scene()
+  (first, last) = plain_extent(plain_history(scene.setup, scene.last_step))
+  wanted = shown.first + direction * (shown.count / 2)
+  @first_cell = wanted.clamp(first - 1, last + 2 - shown.count)
+}
+
+fn Desk.play_one_step(edit self) {
+  last_step = @scene().last_step
+  step = if @step == last_step { 1 } else { @step + 1 }
+  @press(" ")
+  @session.advance(120ms)
+  @go_to(step, if step < last_step { " " } else { "" })
+}
+
+fn Desk.write_active_rule(edit self, edit rng: random.Rng) {
+  now = plain_history(@scene().setup, @step)[@step]
+  if is_final(now.state) { return @press("e") }
+
+  // The symbol 0 and the state `longer_name` are new, so they shift the colors and the columns.
+  rule = Rule {
+    state: now.state,
+    reads: now.marks.get(now.head) else '_',
+    writes: Char("_012"[rng.below(4)]),
+    move: Move.all[rng.below(3)],
+    next: ["a", "a", "b", "longer_name", "halt"][rng.below(5)],
+  }
+
+  var bench = @bench()
+  bench.machine.set(rule)
+  @change_to(bench, "e{clear_line}{notation.rule_text(rule)}\r")
+}
+
+fn Desk.act(edit self, action: Action, shown: Shown, edit rng: random.Rng) {
+  match action {
+    :back => @go_to(@step - 1, left)
+    :forward => @go_to(@step + 1, right)
+    :leap_back => @go_to(@step - 10, "\x1b[5~")
+    :leap_forward => @go_to(@step + 10, "\x1b[6~")
+    :to_start => @go_to(0, home)
+    :to_end => @go_to(@scene().last_step, end)
+    :play => @play_one_step()
+    :scroll_left => @scroll(shown, -1, "<")
+    :scroll_right => @scroll(shown, 1, ">")
+    :write_rule => @write_active_rule(edit rng)
+    :set_limit => {
+      limit = 1 + rng.below(150)
+      @change_to(Bench { ..@bench(), step_limit: limit }, "l{clear_line}{limit}\r")
+    }
+    :undo => {
+      if @benches.size == 1 { return @press("u") }
+      _ = @benches.pop()
+      @go_to(@step, "u")
+    }
+    :reload => {
+      bench = Bench { ..@bench(), machine: random_setup(u64(rng.below(1000))).machine }
+      write_file(bench)
+      @change_to(bench, "r")
+    }
+  }
+}
+
+// Its tape is often wider than the screen.
+fn random_bench(edit rng: random.Rng) -> Bench {
+  input = List.filled_by(1 + rng.below(90), _ => Char("11_2"[rng.below(4)]))
+  machine = random_setup(u64(rng.below(1000))).machine
+  Bench { machine, examples: [Example { input, expected: :endless }], step_limit: 150 }
+}
+
+fn work_at_random(seed: u64) {
+  var rng = random.new(seed)
+  bench = random_bench(edit rng)
+  var desk = Desk.open(bench, (64 + rng.below(40), 16 + rng.below(14)))
+  for _ in 0..30 {
+    shown = desk.scene().expect_on(desk.frame())
+    desk.act(Action.all[rng.below(Action.all.size)], shown, edit rng)
+  }
+
+  desk.scene().expect_on(desk.frame())
+}
+
+test "an open example shows the plain simulator's run, through steps, scrolls, edits and reloads" {
+  work_at_random(u64(each(0..60)))
+}
+
+test "a reload that changes the examples closes the open one, and undo doesn't reopen it" {
+  var rng = random.new(1)
+  bench = random_bench(edit rng)
+  var desk = Desk.open(bench, (80, 24))
+  write_file(Bench { ..bench, examples: [] })
+  desk.press("r")
+  expect desk.frame().text().contains("Examples: none yet")
+  desk.press("u")
+  expect desk.frame().text().contains(" of 1 pass")
+}
