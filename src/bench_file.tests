@@ -42,3 +42,20 @@ test "a failing disk and a power cut leave a whole bench, and the new one if it 
   found = BenchFile.open("a.tm").saved
   expect found == limited_to(2) or (found == limited_to(1) and not is_saved)
 }
+
+test "a file that isn't text is neither opened nor overwritten" {
+  file = BenchFile.open("a.tm")
+  latin_1 = concat(["start caf", [0xe9]])
+  Fs.files["a.tm"] = latin_1
+  expect BenchFile.open("a.tm") fails FileProblem { .. }
+  expect not try_save(file, limited_to(5)) and Fs.files["a.tm"] == latin_1
+}
+
+test "a file that may not be read isn't taken for a new one" {
+  var file = BenchFile.open("a.tm")
+  file.save(limited_to(5))
+  Fs.denied.push("a.tm")
+  expect BenchFile.open("a.tm") fails FileProblem { .. }
+  expect file.reload() fails FileProblem { .. }
+  expect file.saved == limited_to(5)
+}

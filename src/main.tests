@@ -99,3 +99,17 @@ test "reloading a file that has a mistake says where it is" {
   expect main_with(() => Fs.files["bench.tm"] = copy "limit 0".bytes) == 0
   expect saved() == "limit 0" and Stdout.out.contains("Not loaded: line 1")
 }
+
+test "a save that failed is tried again while the program is still running" {
+  Fs.free_bytes = 0
+  Stdin.after(1s, first_rule)
+  Stdin.after(10s, "q")
+  code = main_with(() => {
+    expect saved() == "" and Stdout.out.contains("Not saved")
+    Fs.free_bytes = 1_000_000
+    _ = tasks.sleep(6s)
+    expect saved() == first_file
+  })
+
+  expect code == 0
+}
