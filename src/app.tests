@@ -1,3 +1,4 @@
+import ./bench_text
 import ./student { Student, clear_line, down, escape, increment, right }
 
 test "a machine and its examples can be written from nothing" {
@@ -64,4 +65,20 @@ test "no keys or clicks break the screen, and undo leads back to the start" (cho
   _ = student.frame()
   while not student.app.past.is_empty() { student.app.undo() }
   expect student.app.report.bench == before
+}
+
+test "a list's keys act on its selected row, and on no other" {
+  rules = "rule a 0 -> 0 R a\nrule a 1 -> 1 R a\nrule a 2 -> 2 R b\n"
+  examples = "example 0 -> halt\nexample 00 -> accept\nexample 000 -> reject\n"
+  file = rules + examples
+  (keys, edited) = each(
+    ("\t{down}d", file.replace("example 00 -> accept\n", "")),
+    ("\t{down}e 1\r", file.replace("accept", "accept 1")),
+    ("\t\t{down}\r1 S halt\r", file + "rule b 0 -> 1 S halt"),
+    ("\t\t\t{down}d", file.replace("rule a 2 -> 2 R b\n", "")),
+    ("\t\t\t{down}\rc\r", file.replace("R b", "R bc")),
+  )
+  var student = Student.new(file)
+  student.press(keys)
+  expect student.app.report.bench == bench_text.parse(edited)
 }

@@ -56,6 +56,11 @@ test "each ending is explained" {
   (file, example, words) = each(
     (fates, 1, "step 7 has the same tape, head and state as step 3"),
     (fates, 2, "1 cell further right each time"),
+    (
+      "rule a _ -> 1 L b\nrule b _ -> 1 L a\nexample _ -> endless",
+      0,
+      "2 cells further left each time",
+    ),
     (fates, 3, "limit of 10,000 steps. It may or may not stop."),
     ("rule a 1 -> 1 S halt\nexample 10 -> halt 11", 0, "Symbol 2 of its final tape is 0, not 1."),
     ("rule a 1 -> 1 S halt\nexample 1 -> halt 1_1", 0, "Symbol 3 of its final tape is _, not 1."),

@@ -1,3 +1,4 @@
+import ./screen { grid, text_of }
 import ./student { Student, down, fates, increment, left, right, up }
 
 test "the first screen has the table, and says which examples pass" {
@@ -16,6 +17,7 @@ test "endless runs are told apart from one that reached the step limit" {
   expect screen.contains("✓ pass r endless endless: repeats")
   expect screen.contains("✓ pass m endless endless: marches")
   expect screen.contains("? undecided c endless step limit reached 10,000")
+  expect screen.contains("3 of 4 pass")
 }
 
 test "the cursor stops at the table's edges, and a large table scrolls with it" {
@@ -56,4 +58,27 @@ test "each missing rule says how many examples needed it, and the most needed is
   expect screen.contains("Missing rules: 3") and screen.contains("Unused rules: 1")
   listed = screen.lines().last_items(5)[..3].map(line => line.split_text("│").list()[1].trim())
   expect listed == ["b _ needed by 2 examples", "b 1 needed by 1 example", "a _"]
+}
+
+test "a run that stopped in the wrong state says which" {
+  var student = Student.new("rule a 1 -> 1 S reject\nexample 1 -> accept")
+  expect student.press("").contains("✗ fail 1 accept reject 1")
+}
+
+test "the table shows unused rules in yellow, and needed ones in red" {
+  var student = Student.new("rule a 0 -> 0 L a\nrule a 1 -> 1 R a\nexample 1 -> halt")
+  row = grid(student.frame())[2]
+  expect text_of(row.filter(glyph => glyph.style.color is :yellow)).trim() == "0 L a"
+  expect text_of(row.filter(glyph => glyph.style.color is :red)).trim() == "missing"
+}
+
+test "a table that's scrolled sideways has each rule under its own symbol" {
+  symbols = "0123456789".char_list()
+  var student = Student.new(symbols.map(symbol => "rule a {symbol} -> {symbol} R a").join("\n"))
+  for symbol in symbols {
+    rows = grid(student.frame())
+    column = rows[2].find_where(glyph => glyph.style.reverse) else panic("there's no cursor")
+    expect rows[1][column].char == symbol and student.highlighted() == "{symbol} R a"
+    student.press(right)
+  }
 }
