@@ -82,7 +82,6 @@ pub fn find(run: Run) -> Cycle? {
 
   var earlier = copy run, visited = Span { first: run.tape.head, last: run.tape.head }
   while earlier.step_back() {
-    invariant earlier.setup == run.setup and earlier.steps() <= run.steps()
     invariant every steps in earlier.steps()..run.steps() {
       visited.first <= run.setup.head_after(steps) <= visited.last
     }

@@ -86,7 +86,7 @@ fn run_to_end(edit run: Run, limit: StepLimit) -> Ending {
   proved require run.steps() == 0
 
   loop {
-    invariant run.setup == old run.setup and run.steps() < limit
+    // The last search found nothing, and the next is at most twice as far on.
     invariant not has_lap_by(run.setup, run.steps())
     decreases limit - run.steps()
 
@@ -125,9 +125,7 @@ proof fn no_new_rule_applies(outcome: Outcome, setup: Setup, limit: Int, steps: 
 
   if steps < outcome.steps { return }
   if outcome.ending is :endless(lap) {
-    before = Time { steps: steps - (lap.until - lap.since) }
-    no_new_rule_applies(outcome, setup, limit, before.steps)
-    prove setup.rule_after(steps) == setup.rule_after(before.steps)
+    no_new_rule_applies(outcome, setup, limit, steps - (lap.until - lap.since))
   } else {
     stays_stopped(setup, outcome.steps, steps)
   }

@@ -40,8 +40,6 @@ pub fn Replay.new(report: Report, example: Size) -> Replay {
   var run = Run.new(report.bench.setup(report.bench.examples[example]))
   var extent = run.tape.extent()
   while run.steps() < last_step and run.step_forward() {
-    invariant run.steps() <= last_step
-      and run.setup == report.bench.setup(report.bench.examples[example])
     invariant every step in 0..=run.steps() {
       extent.first <= run.setup.head_after(step) <= extent.last
     }

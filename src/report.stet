@@ -133,14 +133,7 @@ fn empty_slots(machine: Machine, states: [State], symbols: [Symbol]) -> List<Slo
 
   var slots = List<Slot>()
   for row, state in states {
-    invariant slots.all_distinct(slot => slot)
-    invariant every slot: Slot {
-      slots.has(slot)
-        == (states[..row].has(slot.state) and symbols.has(slot.symbol) and is_empty(machine, slot))
-    }
-
     for column, symbol in symbols {
-      invariant slots.all_distinct(slot => slot)
       invariant every slot: Slot {
         slots.has(slot)
           == (is_empty(machine, slot)
@@ -148,7 +141,6 @@ fn empty_slots(machine: Machine, states: [State], symbols: [Symbol]) -> List<Slo
               or (slot.state == state and symbols[..column].has(slot.symbol))))
       }
 
-      prove not slots.has(Slot { state, symbol })
       if machine.find(state, symbol) is none { slots.push(Slot { state, symbol }) }
     }
   }
@@ -195,10 +187,5 @@ proof fn stuck_means_needed(bench: Bench, example: Example, outcome: Outcome, sl
   stays_in_table(bench, example, bench.step_limit, setup.head_after(bench.step_limit))
   if setup.rule_after(outcome.steps) is none {
     stays_stopped(setup, outcome.steps, bench.step_limit)
-  }
-
-  prove outcome.tape.under_head == outcome.tape.symbol(outcome.tape.head)
-  prove if outcome.ending is :endless(_) {
-    setup.rule_after(Time { steps: bench.step_limit }.steps) is not none
   }
 }

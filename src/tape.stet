@@ -194,7 +194,6 @@ fn sides_agree(one: [Symbol], other: [Symbol], reach: Size?) -> Bool {
   limit = reach else return one == other
   for distance in 1..limit + 1 {
     if (one.get(one.size - distance) else blank) != (other.get(other.size - distance) else blank) {
-      prove at_distance(one, distance) != at_distance(other, distance)
       return false
     }
   }

@@ -35,18 +35,6 @@ proof fn lap_looks_the_same(
   claim if is_first_lap(run.setup, cycle, bounds) {
     earlier.state() == run.state() and earlier.tape.matches(run.tape, left_reach, right_reach)
   }
-
-  if not is_first_lap(run.setup, cycle, bounds) { return }
-  prove is_in_reach(cycle, bounds, earlier.tape.head)
-  prove cycle.shift <= 0 or visited.first >= bounds.first
-  prove cycle.shift >= 0 or visited.last <= bounds.last
-  prove every cell: Cell {
-    run.tape.symbol(cell.position + cycle.shift)
-      == run.setup.symbol_after(cycle.until, cell.position + cycle.shift)
-  } by {
-    prove run.tape.symbol(Cell { position: cell.position + cycle.shift }.position)
-      == run.setup.symbol_after(cycle.until, cell.position + cycle.shift)
-  }
 }
 
 // A machine that has finished a lap finishes another at every later step.
@@ -74,7 +62,6 @@ proof fn later_lap_is_a_lap(setup: Setup, cycle: Cycle, visited: Span, later: Cy
 
   claim is_first_lap(setup, later, visited)
 
-  step_is_repeated(setup, cycle, visited, later.since, 0)
   prove every steps in cycle.since..later.until {
     setup.rule_after(steps) is not none and is_in_reach(cycle, visited, setup.head_after(steps))
   } by {
