@@ -82,3 +82,11 @@ test "a table that's scrolled sideways has each rule under its own symbol" {
     student.press(right)
   }
 }
+
+test "the list of unused rules names just those" {
+  var student =
+    Student.new("rule a 0 -> 0 R a\nrule a 1 -> 1 L a\nrule a 2 -> 2 S a\nexample 0 -> halt")
+  listed = student.press("").lines().filter(line => line.contains(" -> "))
+  expect listed.map(line => line.split_text("│").list()[3].trim())
+    == ["a 1 -> 1 L a", "a 2 -> 2 S a"]
+}
