@@ -11,7 +11,7 @@
 3. Any other run that is still going at the step limit is undecided. It neither passes nor fails.
 4. Rewinding restores the tape, the head and the state exactly.
 5. An example passes only when its run ends the way that I said it would.
-6. The lists of missing and unused rules leave none out, and name none wrongly.
+6. The lists of missing and unused rules leave none out, and name none wrongly or twice.
 7. My work is never lost silently, and a file that the bench can't read is never overwritten.
 
 ## Other rules that a user would notice
@@ -21,7 +21,9 @@
 - A rule can't be added or moved onto another rule's place.
 - A symbol has to be visible and one column wide. A state's name is one word.
 - An example opens at its last step, and stays at its step when a rule is edited.
-- The strip leaves out steps and cells when a run has more than it has room for. The stacked tapes leave out no steps.
+- A tape that's been scrolled follows the head again after a step or an edit. While the head is out of view, it isn't marked.
+- A rule that an undecided example would only apply after the step limit counts as unused.
+- The strip leaves out steps and cells when a run has more than it has room for. If the head's cell is left out, the head takes the place of the nearest one on its left. The stacked tapes leave out no steps.
 - A save writes the whole file in the standard layout. The file has no comments, and an unknown line, or a second `start`, `limit` or rule for one place, is refused. With no `start`, the first rule's state is the start.
 - If the file was changed elsewhere, edits aren't saved, and the screen says so. `r` loads that version, and `u` after it puts the student's own back. Work that's still unsaved at the end is printed, and the exit code is 1.
 - Undo lasts until the program ends.

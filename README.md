@@ -56,15 +56,25 @@ The file is plain text. At a prompt, type the same lines without their first wor
 These hold for every machine and tape, against the definition of a Turing machine in src/setup.stet:
 
 - Each step does what the table says. However a run is wound forward and back, it has exactly the tape, head and state that belong to that step.
-- A machine that's called endless never stops. A repeat is exact, and a march moves the head by the same distance in every lap, forever.
-- A run that's called stopped or stuck really ends there. One that's called undecided has taken every step that the limit allows, and could take another.
+- A machine that's called endless never stops. A repeat is exact, and a march applies the same rules and moves the head by the same distance in every lap, forever.
+- A machine that repeats exactly, or finishes a lap of a march, within the step limit is called endless, in less than twice the steps that it needed. A lap of a march ends in the state that it began in, with the same tape around the head: all of it ahead, and as far behind as the lap went.
+- A run that's called stopped or stuck really ends there. One that's called undecided has taken every step that the limit allows, and could take another. Working out which never goes on forever.
 - An example passes exactly when its run ends as expected. An undecided run neither passes nor fails, and a stuck one always fails.
-- The missing rules are exactly the empty places in the table. The unused rules are exactly those that no example applied in the steps that it ran.
+- The missing rules are exactly the empty places in the table, each listed once, with the most needed first. "Needed by N examples" counts exactly those that get stuck there within the limit, and such a place is always on the list.
+- The unused rules are exactly those that no example applied in the steps that it ran, each listed once. Unless an example is undecided, it would never apply one however long it ran.
+
+And of editing, from the point where a key or a typed line has been understood:
+
+- Writing, moving or deleting a rule adds and removes no other rule. It's refused exactly when it would land on another rule's place.
+- Undo brings back the bench as it was before the last change.
+- After an edit, an undo or a reload, an open example is a run of the new table, at the same step, or at its last if the run is now shorter. It closes if the examples changed.
+
+The proofs stop at the values that are handed to the screen. They cover calls that return, and any index or sum that isn't proved safe is checked at run time.
 
 ## What's only tested
 
-- That endless runs are *found*. Generated machines check that no exact repeat within the limit is missed, and examples check marches.
-- Reading rules and examples, editing, undo, the keys, and all that's drawn.
-- Saving: a full or failing disk, a power cut, and a file that was changed elsewhere.
-
-The proofs cover calls that return. Any index or sum that isn't proved safe is checked at run time.
+- What an open example shows: the stacked tapes, the marked head, the active rule, and the strip's colors and half blocks. They're compared cell by cell with a plain simulator, on random machines and screen sizes, through steps, scrolls, edits, undos and reloads. Strips of more than 512 steps or 256 cells are checked on one machine only.
+- That the proofs' idea of a march covers the usual one. A plain search checks that on random machines.
+- The table, the lists, the explanations and the number of examples that pass, on fixed screens.
+- Reading rules and examples, which key does what, and editing examples, the start state and the step limit.
+- Saving: a full or failing disk, a power cut, a file that can't be read, and one that was changed elsewhere. The compiler lets only src/bench_file.stet, of the program's modules, use files.
