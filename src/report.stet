@@ -99,6 +99,9 @@ pub fn Report.of(take bench: Bench) -> Report {
 }
 
 pub fn Report.verdict(self, index: Size) -> Verdict {
+  // This passes on the claims of `Example.verdict`, which say when an example has to pass.
+  claim result == @bench.examples[index].verdict(@outcomes[index])
+
   // An example never passes on the strength of another's run.
   claim if result == :passed { ends_as_expected(@bench, @bench.examples[index]) }
 
