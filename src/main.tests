@@ -86,7 +86,7 @@ test "work that can't be saved is printed at the end" {
 }
 
 test "after a change elsewhere, r takes that version, and then u takes the student's own" {
-  (keys, code, kept) = each(("q", 1, "limit 7"), ("rq", 0, "limit 7"), ("ruq", 0, first_file))
+  (keys, code, kept) = each(("q", 1, "limit 7"), ("rq", 1, "limit 7"), ("ruq", 0, first_file))
   Stdin.after(3s, first_rule)
   Stdin.after(4s, keys)
   expect main_with(() => Fs.files["bench.tm"] = copy "limit 7".bytes) == code
@@ -112,4 +112,13 @@ test "a save that failed is tried again while the program is still running" {
   })
 
   expect code == 0
+}
+
+test "unsaved work that a reload replaced is printed at the end" {
+  run_as_written()
+  Fs.free_bytes = 0
+  Stdin.after(1s, first_rule)
+  Stdin.after(2s, "r")
+  Stdin.after(3s, "q")
+  expect main() == 1 and Stdout.out.contains(first_file)
 }
