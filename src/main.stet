@@ -35,6 +35,18 @@ fn run_on_screen(edit workspace: Workspace) -> u8 {
   }
 }
 
+// Returns false if some work had to be printed.
+fn save_or_print(edit workspace: Workspace) -> Bool {
+  workspace.save() catch e {
+    Console.print(bench_text.format(workspace.app.report.bench))
+    reason = system.unquoted_line(e.message)
+    _ = io.report(1, "turing: your bench is printed above, since it wasn't saved: {reason}")
+    return false
+  }
+
+  true
+}
+
 fn main() -> u8 {
   options = cli.read<Options>("turing") catch e { return cli.report(e) }
   var workspace = Workspace.open(options.file.path()) catch e {
@@ -46,11 +58,5 @@ fn main() -> u8 {
   }
 
   // The work is saved however the screen ended, even if the terminal failed.
-  workspace.save() catch e {
-    Console.print(bench_text.format(workspace.app.report.bench))
-    reason = system.unquoted_line(e.message)
-    return io.report(1, "turing: your bench is printed above, since it wasn't saved: {reason}")
-  }
-
-  exit_code
+  if save_or_print(edit workspace) { exit_code } else { 1 }
 }

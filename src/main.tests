@@ -1,4 +1,5 @@
 // These tests run the real main on a fake terminal. Time is simulated, so waiting takes no time.
+import random
 import sockets { FakeSignals }
 import system { FakeDisk, FakeEnv, FakeLog, FakeStdin, FakeStdout }
 import tasks
@@ -121,4 +122,68 @@ test "unsaved work that a reload replaced is printed at the end" {
   Stdin.after(2s, "r")
   Stdin.after(3s, "q")
   expect main() == 1 and Stdout.out.contains(first_file)
+}
+
+type Event = add | undo | reload | wait | add_elsewhere | fill_disk | free_disk
+
+// A student at work. `owed` has the line of each example that she, or somebody with an editor, has
+// added, and that she hasn't taken off the screen with undo.
+type Sitting { workspace: Workspace, session: ui.Session, owed: List<Text> = [] }
+
+fn Sitting.open() -> Sitting {
+  var sitting = Sitting { workspace: Workspace.open("bench.tm"), session: ui.Session.new((80, 24)) }
+  sitting.draw()
+  sitting.press("\t")
+  sitting
+}
+
+fn Sitting.draw(edit self) {
+  _ = @session.render((edit provider) => with ui.View = edit provider { @workspace.show() })
+}
+
+fn Sitting.press(edit self, keys: Str) {
+  @session.send_keys(keys)
+  @draw()
+}
+
+fn Sitting.bench_text(self) -> Text { bench_text.format(@workspace.app.report.bench) }
+
+// `number` makes the event's example differ from all the others.
+fn Sitting.go_through(edit self, event: Event, number: Int) {
+  example = "{number} -> halt"
+  match event {
+    :add => {
+      @press("a{example}\r")
+      @owed.push("example {example}\n")
+    }
+    :undo => {
+      before = @bench_text()
+      @press("u")
+      after = @bench_text()
+      @owed.retain(line => after.contains(line) or not before.contains(line))
+    }
+    :reload => @press("r")
+    :wait => {
+      @session.advance(6s)
+      @draw()
+    }
+    :add_elsewhere => {
+      Fs.files["bench.tm"] = concat([saved(), "example {example}\n"])
+      @owed.push("example {example}\n")
+    }
+    :fill_disk => Fs.free_bytes = 0
+    :free_disk => Fs.free_bytes = 1_000_000
+  }
+}
+
+test "whatever happens, work that wasn't undone ends up saved or printed" {
+  run_as_written()
+  var rng = random.new(u64(each(0..200))), sitting = Sitting.open()
+  for number in 0..12 {
+    sitting.go_through(Event.all[rng.below(Event.all.size)], number)
+  }
+
+  is_all_saved = save_or_print(edit sitting.workspace)
+  expect is_all_saved == Stdout.out.is_empty()
+  for line in sitting.owed { expect saved().contains(line) or Stdout.out.contains(line) }
 }
