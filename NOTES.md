@@ -25,5 +25,6 @@
 - A rule that an undecided example would only apply after the step limit counts as unused.
 - The strip leaves out steps and cells when a run has more than it has room for. If the head's cell is left out, the head takes the place of the nearest one on its left. The stacked tapes leave out no steps.
 - A save writes the whole file in the standard layout. The file has no comments, and an unknown line, or a second `start`, `limit` or rule for one place, is refused. With no `start`, the first rule's state is the start.
-- If the file was changed elsewhere, edits aren't saved, and the screen says so. `r` loads that version, and `u` after it puts the student's own back. Work that's still unsaved at the end is printed, and the exit code is 1.
+- If the file was changed elsewhere, edits aren't saved, and the screen says so. `r` loads that version, and `u` after it puts the student's own back.
+- Work that's still unsaved at the end is printed, and the exit code is 1. That includes unsaved edits that a reload replaced, unless undo brought them back. The screen warns of those until then.
 - Undo lasts until the program ends.

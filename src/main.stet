@@ -7,6 +7,7 @@ import screen_io { ScreenIo }
 import system
 import terminal
 import extra/term_ui as ui
+import ./bench { Bench }
 import ./bench_text
 import ./workspace { Workspace }
 
@@ -37,14 +38,20 @@ fn run_on_screen(edit workspace: Workspace) -> u8 {
 
 // Returns false if some work had to be printed.
 fn save_or_print(edit workspace: Workspace) -> Bool {
+  // The save comes first, since printing can end the program if the terminal has gone.
+  var is_saved = true
   workspace.save() catch e {
-    Console.print(bench_text.format(workspace.app.report.bench))
-    reason = system.unquoted_line(e.message)
-    _ = io.report(1, "turing: your bench is printed above, since it wasn't saved: {reason}")
-    return false
+    print_unsaved(workspace.app.report.bench, e.message)
+    is_saved = false
   }
 
-  true
+  for bench in workspace.set_aside { print_unsaved(bench.value, "a reload replaced it") }
+  is_saved and workspace.set_aside.is_empty()
+}
+
+fn print_unsaved(bench: Bench, reason: Str) {
+  Console.print(bench_text.format(bench))
+  io.print_error("turing: your bench is printed above, since it wasn't saved: {reason}")
 }
 
 fn main() -> u8 {

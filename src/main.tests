@@ -122,6 +122,14 @@ test "unsaved work that a reload replaced is printed at the end" {
   Stdin.after(2s, "r")
   Stdin.after(3s, "q")
   expect main() == 1 and Stdout.out.contains(first_file)
+  expect Stdout.out.contains("A reload replaced unsaved edits")
+}
+
+test "a reload leaves nothing to print if the work had been saved" {
+  Stdin.after(1s, first_rule)
+  Stdin.after(3s, "rq")
+  expect main_with(() => Fs.files["bench.tm"] = copy "limit 7".bytes) == 0
+  expect saved() == "limit 7" and not Stdout.out.contains("unsaved")
 }
 
 type Event = add | undo | reload | wait | add_elsewhere | fill_disk | free_disk

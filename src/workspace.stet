@@ -1,6 +1,7 @@
 // Keeps the bench on the screen in step with its file.
 import extra/term_ui as ui
 import ./app { App }
+import ./bench { Bench }
 import ./bench_file { BenchFile }
 import ./look
 import ./view
@@ -11,6 +12,8 @@ const warning_time = 6s
 
 pub type Workspace {
   pub readonly app: App,
+  // Each bench that a reload replaced before it was saved, until it's back on the screen.
+  pub readonly set_aside: List<Frozen<Bench>> = [],
   file: BenchFile,
   save_problem: Text? = none,
   load_problem: Text? = none,
@@ -26,7 +29,15 @@ pub fn Workspace.save(edit self) { @file.save(@app.report.bench) }
 pub fn Workspace.show(edit self) {
   view.show(edit @app)
   if ui.is_pressed(:char('r')) { @reload() }
+  @set_aside.retain(bench => bench.value != @app.report.bench)
   @autosave()
+
+  if not @set_aside.is_empty() {
+    ui.text(
+      "A reload replaced unsaved edits. Undo brings them back, or quitting prints them.",
+      style: look.doubtful,
+    )
+  }
 
   if @save_problem is some(problem) {
     ui.text("Not saved: {problem}. (r reloads the file.)", style: look.bad)
@@ -48,11 +59,13 @@ fn Workspace.autosave(edit self) {
 
 // Loading is an edit like any other, so undo brings back whatever it replaced.
 fn Workspace.reload(edit self) {
+  was_saved = @app.report.bench == @file.saved
   @file.reload() catch problem {
     @load_problem = problem.message
     return
   }
 
   @load_problem = none
+  if not was_saved { @set_aside.push(Frozen.of(@app.report.bench)) }
   @app.change(bench => bench = copy @file.saved)
 }
