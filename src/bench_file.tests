@@ -59,3 +59,17 @@ test "a file that may not be read isn't taken for a new one" {
   expect file.reload() fails FileProblem { .. }
   expect file.saved == limited_to(5)
 }
+
+test "after a save that reached the file but reported an error, the next one is saved" {
+  var file = BenchFile.open("a.tm")
+  file.save(limited_to(1))
+  Fs.syncs_before_failure = 1  // The new file is synced and renamed, but its folder isn't synced.
+  expect file.save(limited_to(2)) fails FileProblem { .. }
+  expect BenchFile.open("a.tm").saved == limited_to(2)
+
+  // The student undoes that edit, or makes another.
+  Fs.syncs_before_failure = none
+  next = limited_to(each(1, 3))
+  file.save(next)
+  expect BenchFile.open("a.tm").saved == next
+}
