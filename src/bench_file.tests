@@ -1,3 +1,4 @@
+import random
 import sim
 import system { FakeDisk }
 import tasks
@@ -72,4 +73,22 @@ test "after a save that reached the file but reported an error, the next one is 
   next = limited_to(each(1, 3))
   file.save(next)
   expect BenchFile.open("a.tm").saved == next
+}
+
+test "whichever calls fail, a save that returns is in the file, and a working disk takes any save" {
+  run_as_written()
+  var rng = random.new(u64(each(0..1000))), file = BenchFile.open("a.tm")
+  for _ in 0..8 {
+    // There are only three benches, so a save often goes back to an earlier one.
+    bench = limited_to(u8(1 + rng.below(3)))
+    is_disk_working = rng.below(3) == 0
+    Fs.failing_calls = if is_disk_working { [] } else { [rng.below(30), rng.below(10)] }
+    file.save(bench) catch FileProblem(_) {
+      expect not is_disk_working
+      continue
+    }
+
+    Fs.failing_calls = []
+    expect BenchFile.open("a.tm").saved == bench
+  }
 }

@@ -132,7 +132,7 @@ test "a reload leaves nothing to print if the work had been saved" {
   expect saved() == "limit 7" and not Stdout.out.contains("unsaved")
 }
 
-type Event = add | undo | reload | wait | add_elsewhere | fill_disk | free_disk
+type Event = add | undo | reload | wait | add_elsewhere | fill_disk | break_syncs | mend_disk
 
 // A student at work. `owed` has the line of each example that she, or somebody with an editor, has
 // added, and that she hasn't taken off the screen with undo.
@@ -180,7 +180,8 @@ fn Sitting.go_through(edit self, event: Event, number: Int) {
       @owed.push("example {example}\n")
     }
     :fill_disk => Fs.free_bytes = 0
-    :free_disk => Fs.free_bytes = 1_000_000
+    :break_syncs => Fs.syncs_before_failure = 1  // The next save fails when it's nearly done.
+    :mend_disk => (Fs.free_bytes, Fs.syncs_before_failure) = (1_000_000, none)
   }
 }
 
@@ -194,4 +195,13 @@ test "whatever happens, work that wasn't undone ends up saved or printed" {
   is_all_saved = save_or_print(edit sitting.workspace)
   expect is_all_saved == Stdout.out.is_empty()
   for line in sitting.owed { expect saved().contains(line) or Stdout.out.contains(line) }
+}
+
+test "if nobody else changes the file, it catches up with the screen once the disk works" {
+  run_as_written()
+  events: List<Event> = [:add, :undo, :reload, :wait, :wait, :fill_disk, :break_syncs, :mend_disk]
+  var rng = random.new(u64(each(0..200))), sitting = Sitting.open()
+  for number in 0..12 { sitting.go_through(events[rng.below(events.size)], number) }
+  for event in [Event.mend_disk, :wait] { sitting.go_through(event, 0) }
+  expect bench_text.parse(saved()) == sitting.workspace.app.report.bench
 }
