@@ -9,8 +9,13 @@ const save_wait = 2s
 
 pub data FileProblem { message: Text }
 
-// `saved` is the bench that the file held when it was last read or written.
-pub type BenchFile { path: Path, pub readonly saved: Bench }
+pub type BenchFile {
+  path: Path,
+  // The bench that the file held when it was last read or written.
+  pub readonly saved: Bench,
+  // A save can fail after it has replaced the file, so the file may hold one of these instead.
+  in_doubt: List<Bench> = [],
+}
 
 // A missing file counts as a new bench, and isn't created until there's something to save.
 pub fn BenchFile.open(take path: Path) -> BenchFile {
@@ -28,25 +33,36 @@ pub fn BenchFile.open(take path: Path) -> BenchFile {
 
 pub fn BenchFile.reload(edit self) { self = BenchFile.open(@path) }
 
+pub fn BenchFile.is_saved(self, bench: Bench) -> Bool { bench == @saved and @in_doubt.is_empty() }
+
 // Refuses to replace anything that this program hasn't seen.
 pub fn BenchFile.save(edit self, bench: Bench) {
   claim @saved == if succeeds { bench } else { old @saved }
+  claim if succeeds { @is_saved(bench) }
 
-  if bench == @saved { return }
+  if @is_saved(bench) { return }
+  known = @in_doubt + [@saved, bench]
   io.update(@path, wait: save_wait, contents => {
-    if contents is some(bytes) and not holds(bytes, @saved) and not holds(bytes, bench) {
+    if contents is some(bytes) and not holds_one_of(bytes, known) {
       fail FileProblem { message: "the file was changed elsewhere" }
     }
 
     bench_text.format(bench).into_bytes()
   }) catch io.Error(e) {
+    if may_hold(@path, bench) { @in_doubt.push_unique(bench) }
     fail FileProblem { message: "{e.unquoted()}" }
   }
 
   @saved = bench
+  @in_doubt.clear()
 }
 
-fn holds(bytes: [u8], bench: Bench) -> Bool {
+fn holds_one_of(bytes: [u8], benches: [Bench]) -> Bool {
   text = bytes.utf8() else return false
-  (bench_text.parse(text) == bench) catch BadLine(_) { false }
+  benches.has(bench_text.parse(text)) catch BadLine(_) { false }
+}
+
+// A file that can't be read just now might hold anything.
+fn may_hold(path: Path, bench: Bench) -> Bool {
+  (BenchFile.open(path).saved == bench) catch FileProblem(_) { true }
 }

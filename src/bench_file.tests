@@ -92,3 +92,21 @@ test "whichever calls fail, a save that returns is in the file, and a working di
     expect BenchFile.open("a.tm").saved == bench
   }
 }
+
+test "a save that was tried again survives a power cut" {
+  var file = BenchFile.open("a.tm")
+  file.save(limited_to(1))
+  Fs.syncs_before_failure = 1
+  expect file.save(limited_to(2)) fails FileProblem { .. }
+  Fs.syncs_before_failure = none
+  file.save(limited_to(2))
+  Disk.restart(each(0..9))
+  expect BenchFile.open("a.tm").saved == limited_to(2)
+}
+
+test "undoing an edit that never reached the file leaves nothing to save" {
+  var file = BenchFile.open("a.tm")
+  Fs.free_bytes = 0
+  expect file.save(limited_to(2)) fails FileProblem { .. }
+  expect file.is_saved(Bench.new())
+}

@@ -50,7 +50,7 @@ pub fn Workspace.show(edit self) {
 }
 
 fn Workspace.autosave(edit self) {
-  if @app.report.bench == @file.saved {
+  if @file.is_saved(@app.report.bench) {
     @save_problem = none
   } else if ui.every("save", if @save_problem is none { save_delay } else { retry_delay }) {
     @save() catch problem { @save_problem = problem.message }
@@ -59,7 +59,7 @@ fn Workspace.autosave(edit self) {
 
 // Loading is an edit like any other, so undo brings back whatever it replaced.
 fn Workspace.reload(edit self) {
-  was_saved = @app.report.bench == @file.saved
+  was_saved = @file.is_saved(@app.report.bench)
   @file.reload() catch problem {
     @load_problem = problem.message
     return
