@@ -38,3 +38,12 @@ test "a step limit is checked" {
     each("", "0", "-5", "1000001", "99999999999999999999", "ten")
   ) fails Mistake { .. }
 }
+
+// These are a zero-width space, a soft hyphen, a word joiner, a byte-order mark and a Hangul
+// filler. Text that's pasted from a web page or a PDF can have any of them.
+test "an invisible character is refused in a name, a symbol or a tape" {
+  hidden = each("\u{200b}", "\u{ad}", "\u{2060}", "\u{feff}", "\u{ffa0}")
+  rule = each("a 1 -> 1 R halt{hidden}", "{hidden} 1 -> 1 R a", "a 1 -> {hidden} R a")
+  expect rule_mistake(rule).contains("visible")
+  expect parse_example("1{hidden}1 -> halt") fails Mistake { .. }
+}
