@@ -19,7 +19,7 @@
 - Cycles are looked for after 1, 3, 7, 15… steps and at the limit. So an endless run may be shown for up to twice the steps that it needed, and its explanation names the last lap.
 - The table has a row for each state that's named, and a column for the blank and each symbol in a rule or an input. Every empty place is a missing rule, even one that can't be reached. Those that examples got stuck on come first.
 - A rule can't be added or moved onto another rule's place.
-- A symbol has to be visible and one column wide. A state's name is one word.
+- A symbol has to be visible and one column wide. A state's name is one word, with no invisible character such as a zero-width space or a joiner.
 - An example opens at its last step, and stays at its step when a rule is edited.
 - A tape that's been scrolled follows the head again after a step or an edit. While the head is out of view, it isn't marked.
 - A rule that an undecided example would only apply after the step limit counts as unused.

@@ -1,4 +1,5 @@
 // How rules and examples are written, both at a prompt and in a bench's file.
+import unicode
 import extra/tui
 import ./example { Example, Expectation }
 import ./machine { Rule, State, Stop, is_final }
@@ -75,8 +76,10 @@ pub fn parse_working_state(word: Str) -> State {
 }
 
 fn parse_state(word: Str) -> State {
-  if not word.char_list().all(is_visible) {
-    fail Mistake { message: "A state's name can only have visible characters." }
+  // The character is named, since the student can't see it.
+  if word.char_list().first_where(char => not is_visible(char)) is some(char) {
+    code = Int(char).hex(4).upper_ascii()
+    fail Mistake { message: "A state's name can only have visible characters, not U+{code}." }
   }
 
   word
@@ -107,4 +110,6 @@ fn parse_tape(word: Str) -> List<Symbol> {
   symbols
 }
 
-fn is_visible(char: Char) -> Bool { not char.is_space() and not char.is_unsafe_to_print() }
+fn is_visible(char: Char) -> Bool {
+  not char.is_space() and not char.is_unsafe_to_print() and not unicode.is_default_ignorable(char)
+}

@@ -47,3 +47,7 @@ test "an invisible character is refused in a name, a symbol or a tape" {
   expect rule_mistake(rule).contains("visible")
   expect parse_example("1{hidden}1 -> halt") fails Mistake { .. }
 }
+
+test "an invisible character in a name is pointed out" {
+  expect rule_mistake("a 1 -> 1 R halt\u{200b}").ends_with("not U+200B.")
+}
