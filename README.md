@@ -73,7 +73,7 @@ The proofs stop at the values that are handed to the screen. They cover calls th
 
 ## What's only tested
 
-- What an open example shows: the stacked tapes, the marked head, the active rule, and the strip's colors and half blocks. They're compared cell by cell with a plain simulator, on random machines and screen sizes, through steps, scrolls, edits, undos and reloads. Strips of more than 512 steps or 256 cells are checked on one machine only.
+- What an open example shows: the stacked tapes, the marked head, the active rule, and the strip's colors and half blocks. They're compared cell by cell with a plain simulator, on random machines and screen sizes, through steps, scrolls, edits, undos and reloads. Strips of more than 1,000 steps are checked on one machine only.
 - That the proofs' idea of a march covers the usual one. A plain search checks that on random machines.
 - The table, the lists, the explanations and the number of examples that pass, on fixed screens.
 - Reading rules and examples, which key does what, and editing examples, the start state and the step limit.

@@ -25,13 +25,18 @@ fn spread(count: Int, room: Int) -> List<Int> {
   List.filled_by(room - 1, pixel => pixel * count / room) + [count - 1]
 }
 
-// `strip` has to have room for two pixels each way, and the run has to be short enough for every
-// step and cell to be sampled.
+// A strip keeps no more than `kept` steps or cells, and its pixels are spread over those.
+fn spread_kept(count: Int, kept: Int, room: Int) -> List<Int> {
+  samples = spread(count, min(count, kept))
+  spread(samples.size, room).map(sample => samples[sample])
+}
+
+// `strip` has to have room for two pixels each way, and for no more than it keeps.
 pub fn expect_strip(strip: Grid, history: [Snapshot], symbols: [Char], step: Int) {
   (width, height) = (strip[0].size - 1, 2 * strip.size)
   (first, last) = plain_extent(history)
-  steps = spread(history.size, height)
-  cells = spread(last - first + 1, width).map(cell => first + cell)
+  steps = spread_kept(history.size, 512, height)
+  cells = spread_kept(last - first + 1, 256, width).map(cell => first + cell)
   var picture = List.filled(height, ".".repeat(width))
   for y, shown in steps {
     now = history[shown]
@@ -50,6 +55,9 @@ pub fn expect_strip(strip: Grid, history: [Snapshot], symbols: [Char], step: Int
   // The pointer is at a row that shows the step, or that's within a pixel of it.
   expect strip.count(row => row[0].char != ' ') == 1
   pointer = strip.find_where(row => row[0].char == '▸') else panic("there's no pointer")
-  slack = if history.size <= height { 0 } else { history.size.ceil_div(height) }
+  var slack = if history.size <= height { 0 } else { history.size.ceil_div(height) }
+
+  // Where steps aren't all kept, a pixel shows the kept one before its own.
+  if history.size > 512 { slack += history.size.ceil_div(512) }
   expect steps[2 * pointer..].first_items(2).any(shown => (shown - step).abs() <= slack)
 }

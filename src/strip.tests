@@ -63,6 +63,25 @@ test "the picture is of the plain simulator's run, whether it's enlarged or sque
   }
 }
 
+test "the picture is of the plain simulator's run, even if not every step and cell is kept" {
+  run_as_written()
+  var wide_runs = 0
+  for seed in 0..60 {
+    setup = random_setup(u64(seed))
+    history = plain_history(setup, 512 + 7 * seed)
+    (first, last) = plain_extent(history)
+    if history.size > 512 and last - first >= 256 { wide_runs += 1 }
+    var run = Run.new(setup)
+    run.seek(history.size - 1)
+    size = (3 + 3 * seed, 1 + seed % 47)
+    step = seed * 97 % history.size
+    strip = Strip.of(run, Span { first, last }).drawn(size, "12_", step)
+    expect_strip(strip, history, "12_".char_list(), step)
+  }
+
+  expect wide_runs >= 20
+}
+
 test "a run that has more steps and cells than are sampled keeps its shape" {
   for y, line in pixels(trail(9999).drawn((21, 10), "1_")) {
     expect line == "c".repeat(y) + "R" + ".".repeat(19 - y)
