@@ -77,4 +77,4 @@ The proofs stop at the values that are handed to the screen. They cover calls th
 - That the proofs' idea of a march covers the usual one. A plain search checks that on random machines.
 - The table, the lists, the explanations and the number of examples that pass, on fixed screens.
 - Reading rules and examples, which key does what, and editing examples, the start state and the step limit.
-- Saving: a full or failing disk, a power cut, a file that can't be read, and one that was changed elsewhere. The compiler lets only src/bench_file.stet, of the program's modules, use files.
+- Saving: a full or failing disk, a power cut, a file that can't be read, and one that was changed elsewhere. Random orders of edits, undos, reloads and disk faults check that work ends up saved or printed. The compiler lets only src/bench_file.stet, of the program's modules, use files.

@@ -162,7 +162,7 @@ pub fn Tape.looks_like(self, other: Tape, left_reach: Size?, right_reach: Size?)
   proof matching_tapes_have_matching_sides(self, other, left_reach, right_reach)
   if @under_head != other.under_head { return false }
 
-  // Sizes settle nearly every comparison, which keeps a search of a long run from being quadratic.
+  // Sizes settle nearly every comparison, unless the head keeps coming back to the same cell.
   if left_reach is none and @left.size != other.left.size { return false }
   if right_reach is none and @right.size != other.right.size { return false }
   sides_agree(@left, other.left, left_reach) and sides_agree(@right, other.right, right_reach)
