@@ -1,12 +1,7 @@
 # Notes
 
 ## Open questions
-- **Is a missing rule a rejection?** Some textbooks say so. Here the machine is *stuck*, which fails every example, so that a forgotten rule can't pass as a deliberate `reject`.
-- **What is the step limit?** The spec gives no number. It's 10,000 for a new bench, and the student can set it from 1 to 1,000,000. It has a ceiling because every example is run again after each edit, while the screen waits.
-- **What is an expected result?** Here it's the final state (`accept`, `reject` or `halt`), with the final tape if that matters, or else `endless`.
 - **Is a rule unused while an example is undecided?** Here it is, though the example might apply it after the step limit, and the list offers to delete it. The list could warn of that.
-- **Should unsaved work go to a rescue file?** Here it's only printed, so it's lost if saving fails and the terminal's window is then closed. A rescue file would need leave to write more than the bench's own file.
-- **Should quitting check the file?** If another program overwrites or removes work that was already saved, the bench only notices at the next edit. Quitting without one says nothing.
 
 ## Rules that must always hold
 1. My machine does exactly what my table says, one rule for each step.

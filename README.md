@@ -31,6 +31,8 @@ One example fails. Press Tab, Down, Down and Enter to open it, and Left and Righ
 
 Each edit is saved to the file, and `u` undoes it. To start from nothing, name a file that doesn't exist. samples/palindrome.tm has a bug to find, and samples/fates.tm has a busy beaver, a repeat, a march and a counter.
 
+Saving has two limits. There's no rescue file: work that can't be saved is printed when you quit, so it's lost if you close the terminal's window instead. And quitting doesn't check the file: if another program has changed or removed work that was saved, the bench only notices at your next edit.
+
 ## Rules and examples
 
 The file is plain text. At a prompt, type the same lines without their first word.
@@ -43,6 +45,7 @@ The file is plain text. At a prompt, type the same lines without their first wor
 
 - A rule is `STATE READ -> WRITE MOVE NEXT`. A move is `L`, `R` or `S` (stay). A symbol is one character, and `_` is the blank. The machine stops when it enters `accept`, `reject` or `halt`.
 - An example is `TAPE -> RESULT`. The head starts on the tape's first symbol, and there are endless blanks on both sides. The result is a final state, which may be followed by the final tape, or else `endless`. Final tapes are compared without the blanks around them, wherever the head is.
+- The step limit is 10,000 for a new bench, and can be set from 1 to 1,000,000.
 
 | A run is | when | and its example |
 |-|-|-|
