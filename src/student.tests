@@ -15,6 +15,7 @@ pub const escape = "\x1b"
 pub const clear_line = "\x15"
 
 pub const increment: Str = embed "../samples/increment.tm"
+pub const palindrome: Str = embed "../samples/palindrome.tm"
 pub const fates: Str = embed "../samples/fates.tm"
 
 pub data Student { app: App, session: ui.Session }
