@@ -1,8 +1,13 @@
 // The overview in a small window, with any warnings below it.
+import random
 import system { FakeDisk }
 import extra/term_ui as ui
 import extra/tui { Frame }
-import ./student { clear_line, down, escape, increment, palindrome }
+import ./look
+import ./notation
+import ./report { Slot }
+import ./screen
+import ./student { clear_line, down, end, escape, home, increment, left, palindrome, right, up }
 import ./workspace { Workspace }
 
 with Fs, Disk, FileInfo, FileControl = FakeDisk.new()
@@ -78,4 +83,151 @@ test "a window of 80 by 24 has all four panels" {
   }
 
   expect lines[23].contains("q quit")
+}
+
+const panels = ["table", "examples", "missing", "unused"]
+
+// Any panel may be empty or too long for its room. No name is cut short at 60 columns.
+fn random_file(edit rng: random.Rng) -> Text {
+  var file = "limit 20\n"
+  prefix = ["q", "state"][rng.below(2)]
+  symbols = "_0123456".char_list()[..1 + rng.below(8)]
+  for state in 0..rng.below(12) {
+    for symbol in symbols {
+      if rng.below(4) == 0 { continue }
+      file.add("rule {prefix}{state} {symbol} -> {symbol} R {prefix}{rng.below(12)}\n")
+    }
+  }
+
+  for number in 0..rng.below(14) { file.add("example {(7 * number).to_radix(4, 1)} -> halt\n") }
+  file
+}
+
+// Brings up some of the three warnings, and returns them.
+fn Window.raise_warnings(edit self, edit rng: random.Rng) -> List<Text> {
+  var warnings = List<Text>()
+  if rng.below(2) == 0 {
+    write_file("start elsewhere\n" + Fs.files["bench.tm"].utf8_lossy())
+    @press("l{clear_line}21\rr")
+    warnings.push(
+      "A reload replaced unsaved edits. Undo brings them back, or quitting prints them."
+    )
+  }
+
+  if rng.below(2) == 0 {
+    write_file("shopping list")
+    @press("l{clear_line}22\r")
+    warnings.push("Not saved: the file was changed elsewhere. (r reloads the file.)")
+  }
+
+  if rng.below(2) == 0 {
+    write_file("shopping list")
+    @press("r")
+    warnings.push("Not loaded: line 1: Expected start STATE, limit STEPS, a rule or an example.")
+  }
+
+  warnings
+}
+
+// Moves about without an edit, and returns how many panels further on the focus should be.
+fn Window.wander(edit self, edit rng: random.Rng) -> Int {
+  (keys, tabs) = match rng.below(8) {
+    0..=1 => ("\t", 1)
+    2 => ("\x1b[Z", 3)
+    3 => ([up, left, home, "\x1b[5~"][rng.below(4)], 0)
+    4 => ([end, "\x1b[6~"][rng.below(2)], 0)
+    5 => ([down, right][rng.below(2)].repeat(rng.below(9)), 0)
+    6 => ("\r" + escape, 0)
+    else => ("?" + escape, 0)
+  }
+
+  @press(keys)
+  tabs
+}
+
+// Whether the highlighted place of the table has this text, beside its state and under its symbol.
+fn shows_place(frame: Frame, slot: Slot, text: Str) -> Bool {
+  rows = screen.grid(frame)
+  for row in rows {
+    column = row.find_where(glyph => glyph.style.reverse) else continue
+    return ui.highlighted_text(frame).trim() == text
+      and screen.text_of(row[..column]).contains(" {slot.state} ")
+      and rows[1][column].char == slot.symbol
+  }
+
+  false
+}
+
+fn highlights(frame: Frame, words: Str) -> Bool {
+  " {squeezed(ui.highlighted_text(frame))} ".contains(" {words} ")
+}
+
+// Whether the screen has what's selected in this panel. It's none if the panel is empty.
+fn Window.shows_selection(edit self, panel: Str) -> Bool? {
+  frame = @frame()
+  app = @workspace.app
+  (report, machine) = (app.report, app.report.bench.machine)
+  match panel {
+    "table" => {
+      slot = app.cursor()
+      index = machine.find(slot.state, slot.symbol)
+        else return shows_place(frame, slot, "·") or shows_place(frame, slot, "missing")
+      shows_place(frame, slot, notation.action_text(machine.rules[index]))
+    }
+    "examples" => {
+      example = try report.bench.examples.get(app.selected.example)
+      verdict = look.verdict_text(report.verdict(app.selected.example))
+      highlights(frame, "{verdict} {notation.tape_text(example.input)}")
+    }
+    "missing" => {
+      slot = try report.missing.get(app.selected.missing)
+      highlights(frame, "{slot.state} {slot.symbol}")
+    }
+    else => {
+      index = try report.unused.get(app.selected.unused)
+      highlights(frame, notation.rule_text(machine.rules[index]))
+    }
+  }
+}
+
+test "from 60 by 10 up, the selected row and every warning are shown, and Tab goes round" {
+  run_as_written()
+  var rng = random.new(u64(each(0..150)))
+  var window = Window.open(random_file(edit rng), (80, 24)), focus = 0
+  warnings = window.raise_warnings(edit rng)
+  for turn in 0..20 {
+    if turn % 3 == 0 {
+      window.session.resize((60 + rng.below(3) * rng.below(40), 10 + rng.below(15)))
+    }
+
+    if turn == 10 { window.session.resize((60, 10)) }
+    if turn % 2 == 0 { focus = (focus + window.wander(edit rng)) % panels.size }
+    expect window.shows_selection(panels[focus]) != false
+    expect window.session.focused_name() == panels[focus]
+    for warning in warnings { expect squeezed(window.frame().text()).contains(warning) }
+  }
+}
+
+test "in a window of any size, d only deletes what's on the screen" {
+  run_as_written()
+  var rng = random.new(u64(each(0..150)))
+  var window = Window.open(random_file(edit rng), (80, 24)), focus = 0
+  _ = window.raise_warnings(edit rng)
+  for _ in 0..12 {
+    focus = (focus + window.wander(edit rng)) % panels.size
+    columns = 1 + rng.below(80)
+    window.session.resize((columns, 1 + rng.below(24)))
+    is_shown = window.shows_selection(panels[focus]) == true
+
+    before = window.workspace.app
+    slot = before.cursor()
+    has_rule = before.report.bench.machine.find(slot.state, slot.symbol) is not none
+    can_delete = panels[focus] != "missing" and (panels[focus] != "table" or has_rule)
+    window.press("d")
+    has_deleted = window.workspace.app.report.bench != before.report.bench
+    if has_deleted { expect is_shown }
+
+    // It would be easy to pass that by never deleting anything.
+    if is_shown and can_delete and columns >= 30 { expect has_deleted }
+  }
 }
