@@ -17,8 +17,12 @@ pub type App {
   pub shows_help: Bool = false,
 }
 
-// The cursor's place in the table, and in each list.
+// Each is named after its control.
+pub type Panel = table | examples | missing | unused
+
+// The panel that last had the focus, and the cursor's place in the table and in each list.
 pub data Selection {
+  panel: Panel = :table,
   row: Size = 0,
   column: Size = 0,
   example: Size = 0,

@@ -4,19 +4,20 @@ import ./app { App }
 import ./look
 import ./notation
 import ./report { Report, Slot }
+import ./room { Room }
 
-pub fn show(edit app: App, max_rows: Size) {
+pub fn show(edit app: App, room: Room, max_rows: Size) {
   rows = min(max(app.report.missing.size, app.report.unused.size), max_rows)
-  height = ui.Length.fixed(max(rows, 1))
-  ui.row(() => {
-    missing_rules(edit app, height)
-    unused_rules(edit app, height)
+  height: ui.Length = if room.is_short() { :fill } else { :fixed(max(rows, 1)) }
+  ui.row(height: room.share([:missing, :unused], :auto), () => {
+    missing_rules(edit app, room, height)
+    unused_rules(edit app, room, height)
   })
 }
 
-fn missing_rules(edit app: App, height: ui.Length) {
+fn missing_rules(edit app: App, room: Room, height: ui.Length) {
   count = app.report.missing.size
-  ui.panel("Missing rules: {count}", width: :fill, padding: (1, 0), () => {
+  ui.panel("Missing rules: {count}", width: room.share([:missing], :fill), padding: (1, 0), () => {
     app.selected.missing = ui.list("missing", count, app.selected.missing, height: height, row => {
       missing_rule(app.report.value, app.report.missing[row])
     })
@@ -33,9 +34,9 @@ fn missing_rule(report: Report, slot: Slot) {
   ui.label("{slot.state} {slot.symbol}  needed by {examples}", style: look.bad)
 }
 
-fn unused_rules(edit app: App, height: ui.Length) {
+fn unused_rules(edit app: App, room: Room, height: ui.Length) {
   count = app.report.unused.size
-  ui.panel("Unused rules: {count}", width: :fill, padding: (1, 0), () => {
+  ui.panel("Unused rules: {count}", width: room.share([:unused], :fill), padding: (1, 0), () => {
     app.selected.unused = ui.list("unused", count, app.selected.unused, height: height, row => {
       rule = app.report.bench.machine.rules[app.report.unused[row]]
       ui.label(notation.rule_text(rule), style: look.doubtful)

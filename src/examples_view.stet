@@ -4,6 +4,7 @@ import ./app { App }
 import ./look
 import ./notation
 import ./report { Report }
+import ./room { Room }
 
 const columns = [
   ui.TableColumn { title: "Verdict", width: :fixed(11) },
@@ -13,8 +14,9 @@ const columns = [
   ui.TableColumn { title: "Steps", width: :fixed(9), align: :right },
 ]
 
-pub fn show(edit app: App) {
-  ui.panel(title(app.report.value), height: :fill, padding: (1, 0), () => {
+pub fn show(edit app: App, room: Room) {
+  height = room.share([:examples], :fill)
+  ui.panel(title(app.report.value), height: height, padding: (1, 0), () => {
     app.selected.example = ui.table_list(
       "examples",
       columns,

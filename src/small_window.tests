@@ -68,6 +68,11 @@ test "the selected example stays beside a warning, even when the window shrinks"
   }
 }
 
+test "a short window keeps its panel behind a prompt" {
+  var window = Window.open(palindrome, (120, 10))
+  expect window.press("\tl").contains("Examples: 4 of 5 pass")
+}
+
 test "d deletes nothing in a window that's too small for the selected row" {
   var window = Window.open(palindrome, each((40, 1), (10, 24)))
   window.press(each("d", "\td", "\t\t\td"))

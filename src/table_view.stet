@@ -5,11 +5,13 @@ import ./app { App, Selection }
 import ./look
 import ./notation
 import ./report { Report, Slot }
+import ./room { Room }
 
 const gap = 2
 
-pub fn show(edit app: App, max_rows: Size) {
-  ui.panel("Table: write, move, next state", padding: (1, 0), () => {
+pub fn show(edit app: App, room: Room, max_rows: Size) {
+  panel_height = room.share([:table], :auto)
+  ui.panel("Table: write, move, next state", height: panel_height, padding: (1, 0), () => {
     ui.control("table", has_focus => {
       height = min(app.report.states.size + 1, max_rows)
       ui.canvas(

@@ -1,11 +1,12 @@
 // What the screen shows, and what each key does.
 import extra/term_ui as ui
-import ./app { App }
+import ./app { App, Panel }
 import ./coverage_view
 import ./examples_view
 import ./look
 import ./prompt { hint, title }
 import ./replay_view
+import ./room { Room, min_panel_rows }
 import ./table_view
 
 const help = """
@@ -27,8 +28,25 @@ const help = """
 // This runs again after every key or timer, so change the state only inside a handler, such as
 // `if ui.is_pressed(…)` or `if ui.every(…)`.
 pub fn show(edit app: App) {
-  if app.replay is none { overview(edit app) } else { replay_view.show(edit app) }
+  // A dialog takes the focus, but the panel behind it stays.
+  if Panel.all.first_where(panel => ui.has_focus(panel.name)) is some(panel) {
+    app.selected.panel = panel
+  }
 
+  ui.with_size((_, rows) => {
+    room = Room { rows, focused: app.selected.panel }
+    if app.replay is none { overview(edit app, room) } else { replay_view.show(edit app) }
+    shared_keys(edit app)
+
+    // The list of keys gives way to a panel, unless there's no room for one anyway.
+    ui.column(height: :at_most(Size.of(rows - min_panel_rows) else rows), () => ui.key_help())
+  })
+
+  prompt_dialog(edit app)
+  if app.shows_help { help_dialog(edit app) }
+}
+
+fn shared_keys(edit app: App) {
   // An open example's own keys leave no room to list this one.
   if ui.is_pressed(:char('l'), help: if app.replay is none { "limit" } else { "" }) {
     app.ask(:step_limit)
@@ -37,16 +55,14 @@ pub fn show(edit app: App) {
   if not app.past.is_empty() and ui.is_pressed(:char('u'), help: "undo") { app.undo() }
   if ui.is_pressed(:char('?'), help: "help") { app.shows_help = true }
   if ui.is_pressed(:char('q'), help: "quit") { ui.quit() }
-  ui.key_help()
-  prompt_dialog(edit app)
-  if app.shows_help { help_dialog(edit app) }
 }
 
-fn overview(edit app: App) {
+fn overview(edit app: App, room: Room) {
   ui.with_size((_, rows) => {
-    table_view.show(edit app, max_rows: max(rows / 3, 2))
-    examples_view.show(edit app)
-    coverage_view.show(edit app, max_rows: rows / 7)
+    table_rows = if room.is_short() { rows - 2 } else { rows / 3 }
+    table_view.show(edit app, room, max_rows: max(table_rows, 2))
+    examples_view.show(edit app, room)
+    coverage_view.show(edit app, room, max_rows: rows / 7)
   })
 }
 
