@@ -12,6 +12,7 @@
 6. The lists of missing and unused rules leave none out, and name none wrongly or twice.
 7. My work is never lost silently, and a file that the bench can't read is never overwritten.
 8. In a window of at least 60 by 10, the panel with the focus shows its selected row, and no warning is dropped to make room.
+9. `d` never deletes a rule or an example that I can't see.
 
 ## Other rules that a user would notice
 - A machine that stops, or is shown to be endless, on the last step that the limit allows isn't undecided.
@@ -20,6 +21,7 @@
 - A rule can't be added or moved onto another rule's place.
 - A symbol has to be visible and one column wide. A state's name is one word, with no invisible character such as a zero-width space or a joiner.
 - With fewer than 15 rows above the warnings, the overview shows only the panel that has the focus. Tab still reaches all four. The list of keys gives up its rows if that panel needs them.
+- From 60 columns up, a row that ends in an ellipsis still counts as seen. In a narrower window, `d` needs the example's whole tape, or the whole rule, to be on the screen. Otherwise it does nothing.
 - An example opens at its last step, and stays at its step when a rule is edited.
 - A tape that's been scrolled follows the head again after a step or an edit. While the head is out of view, it isn't marked.
 - A rule that an undecided example would only apply after the step limit counts as unused.

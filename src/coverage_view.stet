@@ -37,14 +37,20 @@ fn missing_rule(report: Report, slot: Slot) {
 fn unused_rules(edit app: App, room: Room, height: ui.Length) {
   count = app.report.unused.size
   ui.panel("Unused rules: {count}", width: room.share([:unused], :fill), padding: (1, 0), () => {
-    app.selected.unused = ui.list("unused", count, app.selected.unused, height: height, row => {
-      rule = app.report.bench.machine.rules[app.report.unused[row]]
-      ui.label(notation.rule_text(rule), style: look.doubtful)
+    var is_seen = false
+    ui.with_size(height: height, (_, rows) => {
+      var legible = List<Size>()
+      app.selected.unused = ui.list("unused", count, app.selected.unused, row => {
+        rule = app.report.bench.machine.rules[app.report.unused[row]]
+        if room.item_label(notation.rule_text(rule), look.doubtful) { legible.push(row) }
+      })
+
+      is_seen = rows > 0 and legible.has(app.selected.unused)
     })
 
     index = app.report.unused.get(app.selected.unused) else return
     slot = Slot.of(app.report.bench.machine.rules[index])
     if ui.is_pressed(:enter, help: "edit") { app.ask(:rule(slot)) }
-    if ui.is_pressed(:char('d'), help: "delete") { app.remove_rule(slot) }
+    if ui.is_pressed(:char('d'), help: "delete") and is_seen { app.remove_rule(slot) }
   })
 }

@@ -17,20 +17,29 @@ const columns = [
 pub fn show(edit app: App, room: Room) {
   height = room.share([:examples], :fill)
   ui.panel(title(app.report.value), height: height, padding: (1, 0), () => {
-    app.selected.example = ui.table_list(
-      "examples",
-      columns,
-      app.report.outcomes.size,
-      app.selected.example,
-      (row, column) => cell(app.report.value, row, column),
-    )
+    var is_seen = false
+    ui.with_size((_, rows) => {
+      var legible = List<Size>()
+      app.selected.example = ui.table_list(
+        "examples",
+        columns,
+        app.report.outcomes.size,
+        app.selected.example,
+        (row, column) => cell(app.report.value, row, column, room, edit legible),
+      )
+
+      // The headings take the first row.
+      is_seen = rows > 1 and legible.has(app.selected.example)
+    })
 
     index = app.selected.example
     exists = index < app.report.outcomes.size
     if exists and ui.is_pressed(:enter, help: "open") { app.open_example(index) }
     if ui.is_pressed(:char('a'), help: "add") { app.ask(:example(none)) }
     if exists and ui.is_pressed(:char('e'), help: "edit") { app.ask(:example(index)) }
-    if exists and ui.is_pressed(:char('d'), help: "delete") { app.remove_example(index) }
+    if exists and ui.is_pressed(:char('d'), help: "delete") and is_seen {
+      app.remove_example(index)
+    }
   })
 }
 
@@ -41,7 +50,7 @@ fn title(report: Report) -> Text {
   "Examples: {score} (step limit {report.bench.step_limit.with_commas()})"
 }
 
-fn cell(report: Report, row: Size, column: Size) {
+fn cell(report: Report, row: Size, column: Size, room: Room, edit legible: List<Size>) {
   example = report.bench.examples[row]
   outcome = report.outcomes[row]
   match column {
@@ -49,7 +58,7 @@ fn cell(report: Report, row: Size, column: Size) {
       verdict = report.verdict(row)
       ui.label(look.verdict_text(verdict), style: look.verdict_style(verdict))
     }
-    1 => ui.label(notation.tape_text(example.input))
+    1 => if room.item_label(notation.tape_text(example.input)) { legible.push(row) }
     2 => ui.label(notation.expectation_text(example.expected))
     3 => ui.label(look.result_text(example, outcome))
     else => ui.label(outcome.steps.with_commas(), align: :right)

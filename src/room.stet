@@ -1,5 +1,6 @@
 // How the overview makes do with a small window.
 import extra/term_ui as ui
+import extra/tui { Style }
 import ./app { Panel }
 
 // A border, headings, one row and a border.
@@ -8,14 +9,36 @@ pub const min_panel_rows = 4
 // Every panel shows a row in 13 rows, and the list of keys may take two more.
 const min_rows_for_all = 15
 
+// A long name is cut short in any window. In one that's narrower than this, too little of it may be
+// left to tell it from the others.
+const min_columns_to_cut = 60
+
 // The part of the window that's above the warnings, and the panel that matters most in it.
-pub data Room { rows: Size, focused: Panel }
+pub data Room { columns: Size, rows: Size, focused: Panel }
 
 // A short window gives all of its room to the panel that has the focus.
 pub fn Room.is_short(self) -> Bool { @rows < min_rows_for_all }
+
+pub fn Room.is_narrow(self) -> Bool { @columns < min_columns_to_cut }
 
 // The size of an element that holds these panels. One that's out of sight is still drawn, with no
 // size, so that Tab reaches it.
 pub fn Room.share(self, panels: [Panel], usual: ui.Length) -> ui.Length {
   if not @is_short() { usual } else if panels.has(@focused) { :fill } else { :fixed(0) }
+}
+
+// A label for the text that tells a list's item from the others. Returns whether it's legible.
+pub fn Room.item_label(self, text: Str, style: Style = Style {}) -> Bool {
+  if not @is_narrow() {
+    ui.label(text, style: style)
+    return true
+  }
+
+  var is_whole = false
+  ui.with_size(height: :fixed(1), (columns, _) => {
+    ui.label(text, style: style)
+    is_whole = tui.display_width(text) <= columns
+  })
+
+  is_whole
 }

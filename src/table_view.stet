@@ -12,12 +12,13 @@ const gap = 2
 pub fn show(edit app: App, room: Room, max_rows: Size) {
   panel_height = room.share([:table], :auto)
   ui.panel("Table: write, move, next state", height: panel_height, padding: (1, 0), () => {
+    var is_cursor_seen = false
     ui.control("table", has_focus => {
       height = min(app.report.states.size + 1, max_rows)
-      ui.canvas(
-        height: :fixed(height),
-        (edit frame) => draw(edit frame, app.report.value, app.selected, has_focus),
-      )
+      ui.canvas(height: :fixed(height), (edit frame) => {
+        draw(edit frame, app.report.value, app.selected, has_focus)
+        is_cursor_seen = shows_cursor(frame, app, room)
+      })
     })
 
     if ui.is_pressed(:up) { app.move_cursor(-1, 0) }
@@ -29,15 +30,34 @@ pub fn show(edit app: App, room: Room, max_rows: Size) {
 
     if ui.is_pressed(:enter, help: "edit") { app.ask(:rule(app.cursor())) }
     if ui.is_pressed(:char('a'), help: "add") { app.ask(:rule(none)) }
-    if ui.is_pressed(:char('d'), help: "delete") { app.remove_rule(app.cursor()) }
+    if ui.is_pressed(:char('d'), help: "delete") and is_cursor_seen {
+      app.remove_rule(app.cursor())
+    }
+
     if ui.is_pressed(:char('s'), help: "start here") { app.start_at_cursor() }
   })
 }
 
-fn draw(edit frame: Frame, report: Report, selected: Selection, has_focus: Bool) {
+// Returns the width of a state's name, the column where the places begin, and the width of each.
+fn measure(frame: Frame, report: Report) -> (Size, Size, Size) {
   name_width = min(look.state_width(report), frame.columns / 3)
-  left = name_width + 2 + gap
-  width = name_width + "1 R ".size
+  (name_width, name_width + 2 + gap, name_width + "1 R ".size)
+}
+
+// The table scrolls with the cursor, so that's in view if there's room for any place at all.
+fn shows_cursor(frame: Frame, app: App, room: Room) -> Bool {
+  if frame.rows < 2 { return false }
+  if not room.is_narrow() { return true }
+
+  // The last column is for the arrows.
+  (name_width, left, width) = measure(frame, app.report.value)
+  (text, _) = slot_text(app.report.value, app.cursor())
+  tui.display_width(app.cursor().state) <= name_width
+    and tui.display_width(text) <= min(width, frame.columns - 1 - left)
+}
+
+fn draw(edit frame: Frame, report: Report, selected: Selection, has_focus: Bool) {
+  (name_width, left, width) = measure(frame, report)
   rows = min(frame.rows - 1, report.states.size)
   columns = ((frame.columns - left) / (width + gap)).clamp(1, report.symbols.size)
   first_row = look.first_shown(selected.row, report.states.size, rows)

@@ -33,8 +33,8 @@ pub fn show(edit app: App) {
     app.selected.panel = panel
   }
 
-  ui.with_size((_, rows) => {
-    room = Room { rows, focused: app.selected.panel }
+  ui.with_size((columns, rows) => {
+    room = Room { columns, rows, focused: app.selected.panel }
     if app.replay is none { overview(edit app, room) } else { replay_view.show(edit app) }
     shared_keys(edit app)
 
