@@ -21,6 +21,7 @@
 - A rule can't be added or moved onto another rule's place.
 - A symbol has to be visible and one column wide. A state's name is one word, with no invisible character such as a zero-width space or a joiner.
 - With fewer than 15 rows above the warnings, the overview shows only the panel that has the focus. Tab still reaches all four. The list of keys gives up its rows if that panel needs them.
+- If the warnings need more than six rows and would leave no room for a panel, the longest are cut short with an ellipsis. That takes a very long path or name, or a narrow window.
 - From 60 columns up, a row that ends in an ellipsis still counts as seen. In a narrower window, `d` needs the example's whole tape, or the whole rule, to be on the screen. Otherwise it does nothing.
 - An example opens at its last step, and stays at its step when a rule is edited.
 - A tape that's been scrolled follows the head again after a step or an edit. While the head is out of view, it isn't marked.

@@ -68,6 +68,23 @@ test "the selected example stays beside a warning, even when the window shrinks"
   }
 }
 
+test "long warnings are cut short, so that each has some room and so does the selected row" {
+  name = "long_name".repeat(each(1, 8, 20, 100))
+  var window = Window.open(palindrome, (60, 10))
+  write_file(increment)
+  window.press("l{clear_line}500\rr")
+  write_file("rule {name} 1 -> 1 R a\n".repeat(2))
+  screen = window.press("l{clear_line}600\rr\t")
+  for shown in [
+    "✓ pass 0 halt 1",
+    "A reload replaced unsaved edits. Undo brings them back, or quitting prints them.",
+    "Not saved: the file was changed elsewhere. (r reloads the file.)",
+    "Not loaded: line 2: There's already a rule for",
+  ] {
+    expect screen.contains(shown)
+  }
+}
+
 test "a short window keeps its panel behind a prompt" {
   var window = Window.open(palindrome, (120, 10))
   expect window.press("\tl").contains("Examples: 4 of 5 pass")

@@ -1,14 +1,20 @@
 // Keeps the bench on the screen in step with its file.
 import extra/term_ui as ui
+import extra/tui { Run }
 import ./app { App }
 import ./bench { Bench }
 import ./bench_file { BenchFile }
 import ./look
+import ./room { min_panel_rows }
 import ./view
 
 const save_delay = 100ms
 const retry_delay = 5s
 const warning_time = 6s
+
+// The three warnings usually take two rows each at 60 columns. They keep that much even if it
+// leaves no room for a panel.
+const usual_warning_rows = 6
 
 pub type Workspace {
   pub readonly app: App,
@@ -27,25 +33,44 @@ pub fn Workspace.open(take path: Path) -> Workspace {
 pub fn Workspace.save(edit self) { @file.save(@app.report.bench) }
 
 pub fn Workspace.show(edit self) {
-  view.show(edit @app)
-  if ui.is_pressed(:char('r')) { @reload() }
-  @set_aside.retain(bench => bench.value != @app.report.bench)
-  @autosave()
+  ui.with_size((columns, rows) => {
+    view.show(edit @app)
+    if ui.is_pressed(:char('r')) { @reload() }
+    @set_aside.retain(bench => bench.value != @app.report.bench)
+    @autosave()
+    if @load_problem is some(problem) and ui.after(problem, warning_time) { @load_problem = none }
+    show_warnings(@warnings(), columns, max_rows: max(rows - min_panel_rows, usual_warning_rows))
+  })
+}
 
+fn Workspace.warnings(self) -> List<Run> {
+  var warnings = List<Run>()
   if not @set_aside.is_empty() {
-    ui.text(
-      "A reload replaced unsaved edits. Undo brings them back, or quitting prints them.",
+    warnings.push(Run {
+      text: "A reload replaced unsaved edits. Undo brings them back, or quitting prints them.",
       style: look.doubtful,
-    )
+    })
   }
 
   if @save_problem is some(problem) {
-    ui.text("Not saved: {problem}. (r reloads the file.)", style: look.bad)
+    warnings.push(Run { text: "Not saved: {problem}. (r reloads the file.)", style: look.bad })
   }
 
   if @load_problem is some(problem) {
-    ui.text("Not loaded: {problem}", style: look.bad)
-    if ui.after(problem, warning_time) { @load_problem = none }
+    warnings.push(Run { text: "Not loaded: {problem}", style: look.bad })
+  }
+
+  warnings
+}
+
+// A warning may quote a path or a name of any length. If they don't all fit, the longest are cut
+// short.
+fn show_warnings(warnings: [Run], columns: Size, max_rows: Size) {
+  heights = warnings.map(warning => tui.wrap([warning], columns).size)
+  var rows_each = max_rows
+  while heights.sum(height => min(height, rows_each)) > max_rows { rows_each -= 1 }
+  for warning in warnings {
+    ui.column(height: :at_most(rows_each), () => ui.text(warning.text, style: warning.style))
   }
 }
 
