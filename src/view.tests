@@ -1,3 +1,4 @@
+import extra/tui
 import ./screen { grid, text_of }
 import ./student { Student, down, fates, increment, left, right, up }
 
@@ -89,4 +90,19 @@ test "the list of unused rules names just those" {
   listed = student.press("").lines().filter(line => line.contains(" -> "))
   expect listed.map(line => line.split_text("│").list()[3].trim())
     == ["a 1 -> 1 L a", "a 2 -> 2 S a"]
+}
+
+// Unlike `Student.highlighted`, this keeps the spaces at its end.
+fn whole_highlight(frame: tui.Frame) -> Text {
+  frame.runs().flat_map(runs => runs.filter(run => run.style.reverse)).map(run => run.text).join("")
+}
+
+fn three_rules_to(state: Str) -> Student {
+  Student.new(["0", "1", "_"].map(symbol => "rule a {symbol} -> 1 R {state}").join("\n"))
+}
+
+test "the highlight covers exactly a rule that has a double-width name, on each place" {
+  var student = three_rules_to("繰り上がり")
+  student.press(right.repeat(each(0..3)))
+  expect whole_highlight(student.frame()) == "1 R 繰り上がり"
 }
