@@ -106,3 +106,15 @@ test "the highlight covers exactly a rule that has a double-width name, on each 
   student.press(right.repeat(each(0..3)))
   expect whole_highlight(student.frame()) == "1 R 繰り上がり"
 }
+
+test "the highlight is as wide as for plain letters, whatever a name is written in" {
+  // These are wide, have a mark that takes no room, or are made of several characters.
+  name = each("繰", "x繰", "e\u{301}", "ก็", "🙂", "👍🏽", "🇳🇴").repeat(each(1, 4, 20))
+  var student = three_rules_to(name), plain = three_rules_to("x".repeat(tui.display_width(name)))
+  for keys in ["", right, right, down] {
+    student.press(keys)
+    plain.press(keys)
+    expect tui.display_width(whole_highlight(student.frame()))
+      == tui.display_width(whole_highlight(plain.frame()))
+  }
+}
