@@ -1,4 +1,5 @@
 // The machine's table, with a row for each state and a column for each symbol.
+import unicode
 import extra/term_ui as ui
 import extra/tui { Frame, Style }
 import ./app { App, Selection }
@@ -74,10 +75,8 @@ fn draw(edit frame: Frame, report: Report, selected: Selection, has_focus: Bool)
       (text, style) = slot_text(report, Slot { state, symbol: report.symbols[first_column + x] })
       is_selected =
         has_focus and (first_row + y, first_column + x) == (selected.row, selected.column)
-      frame.put(left + x * (width + gap), y + 1, tui.truncate(text, width).pad_end(width), Style {
-        ..style,
-        reverse: is_selected,
-      })
+      padded = unicode.pad_end(tui.truncate(text, width), width)
+      frame.put(left + x * (width + gap), y + 1, padded, Style { ..style, reverse: is_selected })
     }
   }
 
