@@ -1,6 +1,6 @@
 import extra/tui
 import ./screen { grid, text_of }
-import ./student { Student, down, fates, increment, left, right, up }
+import ./student { Student, clear_line, down, fates, increment, left, right, up }
 
 test "the first screen has the table, and says which examples pass" {
   var student = Student.new(increment)
@@ -117,4 +117,25 @@ test "the highlight is as wide as for plain letters, whatever a name is written 
     expect tui.display_width(whole_highlight(student.frame()))
       == tui.display_width(whole_highlight(plain.frame()))
   }
+}
+
+test "while an example is undecided, rules are only called unused within the limit" {
+  var student = Student.new("""
+    limit 3
+    rule a 1 -> 1 R a
+    rule a _ -> _ S halt
+    rule a 0 -> 0 S reject
+    example 11111 -> halt
+    example 1111 -> halt
+    """)
+  screen = student.press("")
+  expect screen.contains("Unused within the limit: 2")
+  expect screen.contains("a _ -> _ S halt") and screen.contains("a 0 -> 0 S reject")
+  expect student.press("l{clear_line}5\r").contains("Unused within the limit: 1")
+  expect student.press("l{clear_line}6\r").contains("Unused rules: 1")
+}
+
+test "an empty list of unused rules keeps its title, even with an undecided example" {
+  var student = Student.new(fates)
+  expect student.press("").contains("Unused rules: 0")
 }
