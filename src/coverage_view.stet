@@ -34,9 +34,17 @@ fn missing_rule(report: Report, slot: Slot) {
   ui.label("{slot.state} {slot.symbol}  needed by {examples}", style: look.bad)
 }
 
+fn unused_title(report: Report) -> Str {
+  // The student may tidy her table from a list with this title.
+  claim if result == "Unused rules" { report.never_needs_unused() }
+
+  "Unused rules"
+}
+
 fn unused_rules(edit app: App, room: Room, height: ui.Length) {
   count = app.report.unused.size
-  ui.panel("Unused rules: {count}", width: room.share([:unused], :fill), padding: (1, 0), () => {
+  title = "{unused_title(app.report.value)}: {count}"
+  ui.panel(title, width: room.share([:unused], :fill), padding: (1, 0), () => {
     var is_seen = false
     ui.with_size(height: height, (_, rows) => {
       var legible = List<Size>()

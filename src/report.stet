@@ -54,6 +54,13 @@ pub type Report {
       or every unused in @unused { never_applies(@bench.setup(@bench.examples[index]), unused) }
   }
 
+// Whether no example would apply any of the unused rules, however long it ran.
+pub spec fn Report.never_needs_unused(self) -> Bool {
+  every example in @bench.examples {
+    every unused in @unused { never_applies(@bench.setup(example), unused) }
+  }
+}
+
 spec fn never_applies(setup: Setup, rule: Size) -> Bool {
   every time: Time { time.steps < 0 or setup.rule_after(time.steps) != some(rule) }
 }

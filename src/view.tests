@@ -1,4 +1,9 @@
 import extra/tui
+import ./bench { Bench }
+import ./bench_text
+import ./example { Example }
+import ./helpers { plain_history, random_setup }
+import ./notation
 import ./screen { grid, text_of }
 import ./student { Student, clear_line, down, fates, increment, left, right, up }
 
@@ -138,4 +143,22 @@ test "while an example is undecided, rules are only called unused within the lim
 test "an empty list of unused rules keeps its title, even with an undecided example" {
   var student = Student.new(fates)
   expect student.press("").contains("Unused rules: 0")
+}
+
+test "no example ever applies a rule that's listed under Unused rules" {
+  seed = each(0..300)
+  setup = random_setup(u64(seed))
+  examples = [setup.input, ['1']].map(input => Example { input, expected: :endless })
+  bench = Bench { machine: setup.machine, examples, step_limit: 1 + seed % 12 }
+  var student = Student.new(bench_text.format(bench))
+  student.session.resize((80, 100))
+  screen = student.press("")
+  expect screen.contains("Unused rules: ") != screen.contains("Unused within the limit: ")
+  if screen.contains("Unused within the limit: ") { return }
+
+  for example in examples {
+    for now in plain_history(bench.setup(example), 100) {
+      expect not screen.contains("{now.state} {now.marks.get(now.head) else '_'} -> ")
+    }
+  }
 }
