@@ -1,7 +1,7 @@
 # Notes
 
 ## Open questions
-- **Is a rule unused while an example is undecided?** Here it is, though the example might apply it after the step limit, and the list offers to delete it. The list could warn of that.
+None.
 
 ## Rules that must always hold
 1. My machine does exactly what my table says, one rule for each step.
@@ -13,6 +13,7 @@
 7. My work is never lost silently, and a file that the bench can't read is never overwritten.
 8. In a window of at least 60 by 10, the panel with the focus shows its selected row, and no warning is dropped to make room.
 9. `d` never deletes a rule or an example that I can't see.
+10. A list titled "Unused rules" never has a rule that one of my examples would apply, however long it ran.
 
 ## Other rules that a user would notice
 - A machine that stops, or is shown to be endless, on the last step that the limit allows isn't undecided.
@@ -25,7 +26,7 @@
 - From 60 columns up, a row that ends in an ellipsis still counts as seen. In a narrower window, `d` needs the example's whole tape, or the whole rule, to be on the screen. Otherwise it does nothing.
 - An example opens at its last step, and stays at its step when a rule is edited.
 - A tape that's been scrolled follows the head again after a step or an edit. While the head is out of view, it isn't marked.
-- A rule that an undecided example would only apply after the step limit counts as unused.
+- A rule that an undecided example would only apply after the step limit is listed as unused, and is yellow in the table. So while any example is undecided, a list that isn't empty is titled "Unused within the limit", and the help says why.
 - The strip leaves out steps and cells when a run has more than it has room for. If the head's cell is left out, the head takes the place of the nearest one on its left. The stacked tapes leave out no steps.
 - A save writes the whole file in the standard layout. The file has no comments, and an unknown line, or a second `start`, `limit` or rule for one place, is refused. With no `start`, the first rule's state is the start.
 - If the file was changed elsewhere, edits aren't saved, and the screen says so. `r` loads that version, and `u` after it puts the student's own back.

@@ -38,13 +38,22 @@ fn unused_title(report: Report) -> Str {
   // The student may tidy her table from a list with this title.
   claim if result == "Unused rules" { report.never_needs_unused() }
 
-  "Unused rules"
+  is_undecided = report.outcomes.any(outcome => outcome.ending is :undecided)
+  if is_undecided and not report.unused.is_empty() {
+    "Unused within the limit"
+  } else {
+    "Unused rules"
+  }
 }
 
 fn unused_rules(edit app: App, room: Room, height: ui.Length) {
   count = app.report.unused.size
   title = "{unused_title(app.report.value)}: {count}"
-  ui.panel(title, width: room.share([:unused], :fill), padding: (1, 0), () => {
+
+  // Half of the window can be a little too narrow for the longer title and its number.
+  is_tight = not room.is_narrow() and room.columns / 2 < title.size + 4
+  width: ui.Length = if is_tight { :fixed(title.size + 4) } else { :fill }
+  ui.panel(title, width: room.share([:unused], width), padding: (1, 0), () => {
     var is_seen = false
     ui.with_size(height: height, (_, rows) => {
       var legible = List<Size>()

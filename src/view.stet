@@ -19,6 +19,7 @@ const help = """
    Examples   Enter open   a add   e edit   d delete
    Missing    Enter write the rule
    Unused     Enter edit   d delete
+              An undecided example may still need these.
 
   A run       ← → step   PgUp PgDn leap   Home End   Space play
               < > scroll the tape   e edit the active rule   Esc close

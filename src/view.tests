@@ -3,7 +3,6 @@ import ./bench { Bench }
 import ./bench_text
 import ./example { Example }
 import ./helpers { plain_history, random_setup }
-import ./notation
 import ./screen { grid, text_of }
 import ./student { Student, clear_line, down, fates, increment, left, right, up }
 
@@ -161,4 +160,18 @@ test "no example ever applies a rule that's listed under Unused rules" {
       expect not screen.contains("{now.state} {now.marks.get(now.head) else '_'} -> ")
     }
   }
+}
+
+test "the longer title keeps its number at 60 columns" {
+  count = each(1, 10, 100)
+  rules = List.filled_by(count, index => "rule q{index} _ -> _ S halt").join("\n")
+  var student = Student.new("limit 1\nrule a 1 -> 1 R a\n{rules}\nexample 11 -> halt")
+  student.session.resize((60, each(10, 24)))
+  expect student.press("\t\t\t").contains("Unused within the limit: {count} ")
+}
+
+test "the help says that an undecided example may need an unused rule" {
+  var student = Student.new(increment)
+  student.session.resize((each(60, 80), 24))
+  expect student.press("?").contains("An undecided example may still need these.")
 }
