@@ -15,19 +15,19 @@ fn wait_for(terminal: net.Conn, edit screen: tui.Pane, text: Str) {
 }
 
 // Opens bench.tm. For each turn, it types the keys and waits for the text. Then it quits.
-fn session(turns: [(Str, Str)]) {
+fn session(turns: [(Str, Str)], columns: tui.Dimension = 80, rows: tui.Dimension = 24) {
   program = settings.program("PROGRAM") else panic("PROGRAM isn't set")
   options = exec.Start {
     input: :terminal,
     output: :terminal,
-    rows: 24,
-    columns: 80,
+    rows,
+    columns,
     input_permit: exec.any_input(),
   }
 
   :started(child) = exec.start("{program} bench.tm", options) else panic("it didn't start")
   terminal = Exec.stream(child, :input) else panic("it has no terminal")
-  var screen = tui.Pane.new(80, 24, 0)
+  var screen = tui.Pane.new(columns, rows, 0)
   for (keys, text) in turns {
     terminal.add(keys.bytes)
     wait_for(terminal, edit screen, text)
@@ -71,7 +71,13 @@ fn take_a_million_steps() {
   ])
 }
 
+fn delete_in_a_short_window() {
+  io.save("bench.tm", "rule a 1 -> 1 R a\nrule a 0 -> 0 S halt\nexample 1 -> halt\n")
+  session([("\t", "stuck at a _"), ("\t\t", "a 0 -> 0 S halt"), ("d", "Unused rules: 0")], 60, 10)
+}
+
 fn main() {
   write_a_machine_and_come_back()
   take_a_million_steps()
+  delete_in_a_short_window()
 }
