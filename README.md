@@ -29,6 +29,8 @@ Write a Turing machine's table in the terminal, add example tapes, and see which
 
 One example fails. Press Tab, Down, Down and Enter to open it, and Left and Right to step. Press `e`, type `1 S halt` and press Enter to write the missing rule. Esc goes back, `?` lists the keys, and `q` quits.
 
+The overview works in a window as small as 60 by 10. A short one shows only the panel that has the focus, and `d` only deletes a row that you can see.
+
 Each edit is saved to the file, and `u` undoes it. To start from nothing, name a file that doesn't exist. samples/palindrome.tm has a bug to find, and samples/fates.tm has a busy beaver, a repeat, a march and a counter.
 
 Saving has two limits. There's no rescue file: work that can't be saved is printed when you quit, so it's lost if you close the terminal's window instead. And quitting doesn't check the file: if another program has changed or removed work that was saved, the bench only notices at your next edit.
@@ -54,6 +56,8 @@ The file is plain text. At a prompt, type the same lines without their first wor
 | endless | its tape, head and state repeat exactly, or it repeats the same steps further and further out over blank tape | passes if `endless` was expected |
 | undecided | none of those has happened by the step limit | neither passes nor fails |
 
+An undecided example may still need a rule that it hasn't used yet. While there is one, any unused rules are listed under "Unused within the limit".
+
 ## What's proved
 
 These hold for every machine and tape, against the definition of a Turing machine in src/setup.stet:
@@ -64,7 +68,7 @@ These hold for every machine and tape, against the definition of a Turing machin
 - A run that's called stopped or stuck really ends there. One that's called undecided has taken every step that the limit allows, and could take another. Working out which never goes on forever.
 - An example passes exactly when its run ends as expected. An undecided run neither passes nor fails, and a stuck one always fails.
 - The missing rules are exactly the empty places in the table, each listed once, with the most needed first. "Needed by N examples" counts exactly those that get stuck there within the limit, and such a place is always on the list.
-- The unused rules are exactly those that no example applied in the steps that it ran, each listed once. Unless an example is undecided, it would never apply one however long it ran.
+- The unused rules are exactly those that no example applied in the steps that it ran, each listed once. When the list's title is "Unused rules", no example would apply one however long it ran.
 
 And of editing, from the point where a key or a typed line has been understood:
 
@@ -79,5 +83,7 @@ The proofs stop at the values that are handed to the screen. They cover calls th
 - What an open example shows: the stacked tapes, the marked head, the active rule, and the strip's colors and half blocks. They're compared cell by cell with a plain simulator, on random machines and screen sizes, through steps, scrolls, edits, undos and reloads. Strips of more than 1,000 steps are checked on one machine only.
 - That the proofs' idea of a march covers the usual one. A plain search checks that on random machines.
 - The table, the lists, the explanations and the number of examples that pass, on fixed screens.
+- Small windows. On random benches, sizes, keys and warnings: from 60 by 10 up, the selected row and every warning are shown, and at any size `d` only deletes what's on the screen.
+- When the title is "Unused within the limit", and the width of the table's highlight.
 - Reading rules and examples, which key does what, and editing examples, the start state and the step limit.
 - Saving: a full or failing disk, a power cut, a file that can't be read, and one that was changed elsewhere. Random orders of edits, undos, reloads and disk faults check that work ends up saved or printed. The compiler lets only src/bench_file.stet, of the program's modules, use files.

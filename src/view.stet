@@ -27,7 +27,8 @@ const help = """
   """
 
 // This runs again after every key or timer, so change the state only inside a handler, such as
-// `if ui.is_pressed(…)` or `if ui.every(…)`.
+// `if ui.is_pressed(…)` or `if ui.every(…)`. Only the selection is copied from the widgets each
+// time.
 pub fn show(edit app: App) {
   // A dialog takes the focus, but the panel behind it stays.
   if Panel.all.first_where(panel => ui.has_focus(panel.name)) is some(panel) {
