@@ -12,8 +12,11 @@ None.
 6. The lists of missing and unused rules leave none out, and name none wrongly or twice.
 7. My work is never lost silently, and a file that the bench can't read is never overwritten.
 8. In a window of at least 60 by 10, the panel with the focus shows its selected row, and no warning is dropped to make room.
-9. `d` never deletes a rule or an example that I can't see.
+9. `d` never deletes a rule, an example or a goal that I can't see.
 10. A list titled "Unused rules" never has a rule that one of my examples would apply, however long it ran.
+11. "Tried" means that every tape was counted exactly once, and the first failure listed is the first there is.
+12. A tape gets the same verdict in the trial as it would as an example.
+13. I never see a count or a counterexample left over from an earlier machine, limit, goal or set of tapes.
 
 ## Other rules that a user would notice
 - A machine that stops, or is shown to be endless, on the last step that the limit allows isn't undecided.
@@ -23,12 +26,18 @@ None.
 - A symbol has to be visible and one column wide. A state's name is one word, with no invisible character such as a zero-width space or a joiner.
 - With fewer than 15 rows above the warnings, the overview shows only the panel that has the focus. Tab still reaches all four. The list of keys gives up its rows if that panel needs them.
 - If the warnings need more than six rows and would leave no room for a panel, the longest are cut short with an ellipsis. That takes a very long path or name, or a narrow window.
-- From 60 columns up, a row that ends in an ellipsis still counts as seen. In a narrower window, `d` needs the example's whole tape, or the whole rule, to be on the screen. Otherwise it does nothing.
+- From 60 columns up, a row that ends in an ellipsis still counts as seen. In a narrower window, `d` needs the example's whole tape, or the whole rule or goal, to be on the screen. Otherwise it does nothing.
 - An example opens at its last step, and stays at its step when a rule is edited.
 - A tape that's been scrolled follows the head again after a step or an edit. While the head is out of view, it isn't marked.
 - A rule that an undecided example would only apply after the step limit is listed as unused, and is yellow in the table. So while any example is undecided, a list that isn't empty is titled "Unused within the limit", and the help says why.
 - The strip leaves out steps and cells when a run has more than it has room for. If the head's cell is left out, the head takes the place of the nearest one on its left. The stacked tapes leave out no steps.
-- A save writes the whole file in the standard layout. The file has no comments, and an unknown line, or a second `start`, `limit` or rule for one place, is refused. With no `start`, the first rule's state is the start.
+- A save writes the whole file in the standard layout. The file has no comments, and an unknown line, or a second `start`, `limit`, `tapes` or rule for one place, is refused. With no `start`, the first rule's state is the start.
 - If the file was changed elsewhere, edits aren't saved, and the screen says so. `r` loads that version, and `u` after it puts the student's own back.
 - Work that's still unsaved at the end is printed, and the exit code is 1. That includes unsaved edits that a reload replaced, unless undo brought them back. The screen warns of those until then.
 - Undo lasts until the program ends.
+- A pattern may have `~w` before `$w`, or without it. A result's tape is always in parts, so it's `halt 1 0` and not `halt 10`.
+- The goals and then the tapes are saved after the examples. `t` can change the tapes, but only undo or an editor takes the line away.
+- A trial that's left, for the overview or for a run, goes on from where it was. It keeps going behind a prompt or the help. Until it's done, each goal shows the tapes that it has decided so far.
+- A fresh trial selects the first counterexample that it shows. `k` keeps the selection on the goal that it moved.
+- A counterexample is the same as an example if they're written alike. So `1 -> halt 10` is added beside `1 -> halt 10_` or `1 -> halt`.
+- In a short window, the goals' screen shows the counts and the panel that has the focus. The list of keys gives way first, and then the counts, if the warnings leave no other room for the selected row.
