@@ -1,7 +1,8 @@
-// How rules and examples are written, both at a prompt and in a bench's file.
+// How rules, examples and goals are written, both at a prompt and in a bench's file.
 import unicode
 import extra/tui
 import ./example { Example, Expectation }
+import ./goal { Goal, Letter, Part, Target, max_letters }
 import ./machine { Rule, State, Stop, is_final }
 import ./outcome { StepLimit, max_step_limit }
 import ./tape { Move, Symbol, blank }
@@ -57,6 +58,101 @@ pub fn expectation_text(expected: Expectation) -> Text {
 
 pub fn tape_text(symbols: [Symbol]) -> Text {
   if symbols.is_empty() { "{blank}" } else { Text.from_chars(symbols) }
+}
+
+// Reads a goal such as "$w 0 1^n -> halt $w 1 0^n".
+pub fn parse_goal(text: Str) -> Goal {
+  words = text.words().list()
+  arrow = words.find("->")
+    else fail Mistake { message: "Write PATTERN -> RESULT, as in: a^n b^n -> accept" }
+  goal = Goal { pattern: parse_pattern(words[..arrow]), target: parse_target(words[arrow + 1..]) }
+  check_letters(goal)
+  goal
+}
+
+fn parse_pattern(words: [Str]) -> List<Part> {
+  if words.is_empty() {
+    fail Mistake { message: "A goal needs a pattern. The empty tape is _." }
+  }
+
+  if words is ["_"] { return [] }
+  parts = words.map(word => parse_part(word))
+  if words.any(word => word.starts_with("{blank}")) {
+    fail Mistake { message: "A pattern has no blank, except that _ alone is the empty tape." }
+  }
+
+  parts
+}
+
+fn parse_target(words: [Str]) -> Target {
+  match words {
+    [] => fail Mistake { message: "A goal needs a result: accept, reject, halt or endless." }
+    ["endless"] => :endless
+    ["endless", ..] => fail Mistake { message: "An endless run has no final tape." }
+    [stop] => :stops(parse_stop(stop), none)
+    [stop, ..] => :stops(parse_stop(stop), words[1..].map(word => parse_part(word)))
+  }
+}
+
+fn parse_part(word: Str) -> Part {
+  match parse_tape(word) {
+    [symbol] => :symbol(symbol)
+    [symbol, '^', letter] => :repeated(symbol, parse_letter(letter))
+    ['$', letter] => :word(parse_letter(letter))
+    ['~', letter] => :backwards(parse_letter(letter))
+    else => fail Mistake { message: "A part is like a, a^n, $w or ~w. Put spaces between parts." }
+  }
+}
+
+fn parse_letter(char: Char) -> Letter {
+  if char is not 'a'..='z' {
+    fail Mistake { message: "A count or a word is named by a letter from a to z." }
+  }
+
+  char
+}
+
+fn check_letters(goal: Goal) {
+  letters = Set.of(goal.pattern.filter_map(part => part.letter()))
+  if letters.size > max_letters {
+    fail Mistake { message: "A goal can have at most {max_letters} different letters." }
+  }
+
+  var parts = copy goal.pattern, is_count = Map<Letter, Bool>()
+  if goal.target is :stops(_, some(output)) { parts.extend(output) }
+  for part in parts {
+    letter = part.letter() else continue
+    if not letters.has(letter) {
+      fail Mistake { message: "The result has the letter {letter}, but the pattern doesn't." }
+    }
+
+    if is_count.get_or_insert(letter, part is :repeated(_, _)) != (part is :repeated(_, _)) {
+      fail Mistake { message: "The letter {letter} can't be both a count and a word." }
+    }
+  }
+}
+
+pub fn goal_text(goal: Goal) -> Text {
+  target: Text = match goal.target {
+    :stops(stop, none) => "{stop.name}"
+    :stops(stop, some(output)) => "{stop.name} {parts_text(output)}"
+    :endless => "endless"
+  }
+
+  "{parts_text(goal.pattern)} -> {target}"
+}
+
+fn parts_text(parts: [Part]) -> Text {
+  if parts.is_empty() { "{blank}" } else { parts.map(part => part_text(part)).join(" ") }
+}
+
+fn part_text(part: Part) -> Text {
+  match part {
+    :symbol(symbol) => "{symbol}"
+    :repeated(symbol, letter) => "{symbol}^{letter}"
+    :word(letter) => "${letter}"
+    :backwards(letter) => "~{letter}"
+  }
 }
 
 pub fn parse_step_limit(text: Str) -> StepLimit {

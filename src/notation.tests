@@ -51,3 +51,47 @@ test "an invisible character is refused in a name, a symbol or a tape" {
 test "an invisible character in a name is pointed out" {
   expect rule_mistake("a 1 -> 1 R halt\u{200b}").ends_with("not U+200B.")
 }
+
+fn goal_mistake(text: Str) -> Text {
+  _ = parse_goal(text) catch mistake { return mistake.message }
+  ""
+}
+
+test "each kind of goal reads back as it was written" {
+  text = each(
+    "_ -> halt _",
+    "$w a ~w -> accept",
+    "~w -> endless",
+    "$w 0 1^n -> halt $w _ _^n 0^n",
+    "$a $b x^c x^d ~a -> reject",
+    "$ ~ ^ - > $^n ^^n -> accept",
+  )
+  expect goal_text(parse_goal(text.replace(" ", " \t"))) == text
+}
+
+test "a mistake in a goal is explained" {
+  (text, reason) = each(
+    ("", "Write PATTERN"),
+    ("a accept", "Write PATTERN"),
+    ("-> accept", "needs a pattern"),
+    ("a ->", "needs a result"),
+    ("a -> acept", "A result begins"),
+    ("ab -> accept", "A part is"),
+    ("a -> halt ab", "A part is"),
+    ("a -> halt -> a", "A part is"),
+    ("a _ b -> accept", "no blank"),
+    ("_ _ -> accept", "no blank"),
+    ("_^n -> accept", "no blank"),
+    ("a^2 -> accept", "a to z"),
+    ("$W -> accept", "a to z"),
+    ("a^n $n -> accept", "both a count and a word"),
+    ("$w -> halt a^w", "both a count and a word"),
+    ("a^n -> halt ~n", "both a count and a word"),
+    ("$w -> halt $v", "the pattern doesn't"),
+    ("$w -> endless $w", "no final tape"),
+    ("$a $b $c $d $e -> accept", "at most 4"),
+    ("字^n -> accept", "one column"),
+    ("a -> halt \u{200b}", "visible"),
+  )
+  expect goal_mistake(text).contains(reason)
+}
