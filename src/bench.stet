@@ -1,11 +1,19 @@
 // All that the student writes.
 import ./example { Example }
+import ./goal { Goal }
 import ./machine { Machine, State, is_final }
 import ./outcome { StepLimit }
 import ./setup { Setup }
 import ./tape { Symbol, blank }
+import ./tape_set { TapeSet }
 
-pub data Bench { machine: Machine, examples: List<Example> = [], step_limit: StepLimit = 10_000 }
+pub data Bench {
+  machine: Machine,
+  examples: List<Example> = [],
+  step_limit: StepLimit = 10_000,
+  goals: List<Goal> = [],
+  tapes: TapeSet? = none,
+}
 
 pub fn Bench.new() -> Bench { Bench { machine: Machine.new("start") } }
 

@@ -1,4 +1,4 @@
-// A bench as the text of its file, which has a line for each setting, rule and example.
+// A bench as the text of its file, which has a line for each setting, rule, example and goal.
 import ./bench { Bench }
 import ./machine { State }
 import ./notation { Mistake }
@@ -11,6 +11,9 @@ pub fn format(bench: Bench) -> Text {
   for rule in bench.machine.rules { text.add("rule {notation.rule_text(rule)}\n") }
   text.add("\n")
   for example in bench.examples { text.add("example {notation.example_text(example)}\n") }
+  if not bench.goals.is_empty() or bench.tapes is not none { text.add("\n") }
+  for goal in bench.goals { text.add("goal {notation.goal_text(goal)}\n") }
+  if bench.tapes is some(tapes) { text.add("tapes {notation.tape_set_text(tapes)}\n") }
   text
 }
 
@@ -49,9 +52,15 @@ fn Draft.add_line(edit self, line: Str) {
       @bench.machine.set(rule)
     }
     ["example", ..] => @bench.examples.push(notation.parse_example(rest))
+    ["goal", ..] => @bench.goals.push(notation.parse_goal(rest))
+    ["tapes", ..] if @bench.tapes is none => @bench.tapes = notation.parse_tape_set(rest)
     ["start", state] if @start is none => @start = notation.parse_working_state(state)
     ["limit", steps] if @limit is none => @limit = notation.parse_step_limit(steps)
-    ["start" | "limit", _] => fail Mistake { message: "There's already a {words[0]} line." }
-    else => fail Mistake { message: "Expected start STATE, limit STEPS, a rule or an example." }
+    ["start" | "limit", _] | ["tapes", ..] => fail Mistake {
+      message: "There's already a {words[0]} line.",
+    }
+    else => fail Mistake {
+      message: "Expected start STATE, limit STEPS, a rule, an example, a goal or tapes.",
+    }
   }
 }

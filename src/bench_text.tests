@@ -1,6 +1,8 @@
+import random
 import ./example { Example }
 import ./helpers { random_setup }
 import ./machine { Stop }
+import ./plain_goal { random_goal }
 
 const samples = embed "../samples/"
 
@@ -22,6 +24,9 @@ test "whatever a prompt accepts can be saved and read back" (name: Text, symbol:
   var bench = Bench.new()
   bench.machine.set(notation.parse_rule("{name} {symbol} -> {symbol} R {name}")) catch Mistake(_) {}
   bench.examples.push(notation.parse_example("{tape} -> halt {tape}")) catch Mistake(_) {}
+  goal = "{symbol} {symbol}^n -> halt {symbol} {tape}"
+  bench.goals.push(notation.parse_goal(goal)) catch Mistake(_) {}
+  bench.tapes = notation.parse_tape_set("{symbol}{tape} 2") catch Mistake(_) { none }
   expect parse(format(bench)) == bench
 }
 
@@ -35,4 +40,14 @@ test "a line that a save would drop is refused" {
   text =
     each("rule a 1 -> 1 R a\nrule a 1 -> 0 L a", "start a\nstart b", "limit 1\nlimit 2", "\nmilk")
   expect parse(text) fails BadLine { number: 2, .. }
+}
+
+test "goals read back in their order, with or without tapes" (seed: u64, has_tapes: Bool) {
+  var rng = random.new(seed), bench = Bench.new()
+  for _ in 0..rng.below(5) {
+    bench.goals.push(notation.parse_goal(random_goal(edit rng, "a-^")))
+  }
+
+  if has_tapes { bench.tapes = notation.parse_tape_set("-> 3") }
+  expect parse(format(bench)) == bench
 }

@@ -46,6 +46,28 @@ test "a file that isn't a bench is refused and left alone" {
   expect Log.lines.any(line => line.contains("turing: line 2: Expected start"))
 }
 
+test "a file with a bad goal or bad tapes is refused and left alone" {
+  run_as_written()
+  text = each(
+    "tapes ab 16",
+    "tapes a 21",
+    "tapes aa 2",
+    "tapes a_ 2",
+    "tapes ab 2\ntapes ab 2",
+    "goal ab -> accept",
+    "goal a _ b -> accept",
+    "goal a^2 -> accept",
+    "goal a^n $n -> accept",
+    "goal $w -> halt $v",
+    "goal $w -> endless $w",
+    "goal $a $b $c $d $e -> accept",
+    "goal -> accept",
+  )
+  Fs.files["bench.tm"] = copy text.bytes
+  expect main() == 1 and Fs.files["bench.tm"] == text
+  expect Log.lines.any(line => line.contains("turing: line {text.lines().size}: "))
+}
+
 const first_rule = "\r1 R halt\r"
 const first_file = "start start\nlimit 10000\n\nrule start _ -> 1 R halt\n\n"
 

@@ -6,6 +6,7 @@ import ./goal { Goal, Letter, Part, Target, max_letters }
 import ./machine { Rule, State, Stop, is_final }
 import ./outcome { StepLimit, max_step_limit }
 import ./tape { Move, Symbol, blank }
+import ./tape_set { Length, TapeSet, max_length, max_tapes }
 
 pub data Mistake { message: Text }
 
@@ -154,6 +155,32 @@ fn part_text(part: Part) -> Text {
     :backwards(letter) => "~{letter}"
   }
 }
+
+// Reads the tapes to try, such as "ab 8".
+pub fn parse_tape_set(text: Str) -> TapeSet {
+  [word, digits] = text.words().list()
+    else fail Mistake { message: "Write SYMBOLS LENGTH, as in: ab 8" }
+  symbols = parse_tape(word)
+  if symbols.has(blank) {
+    fail Mistake { message: "The tapes to try can't have a blank." }
+  }
+
+  if Set.of(symbols).size < symbols.size { fail Mistake { message: "Give each symbol only once." } }
+
+  tapes = TapeSet { symbols, length: parse_length(digits) }
+  if tapes.count() is none {
+    fail Mistake { message: "That's more than {max_tapes.with_commas()} tapes." }
+  }
+
+  tapes
+}
+
+fn parse_length(word: Str) -> Length {
+  if word.to_int() is some(number) and Length.of(number) is some(length) { return length }
+  fail Mistake { message: "The length is a number from 0 to {max_length}." }
+}
+
+pub fn tape_set_text(tapes: TapeSet) -> Text { "{Text.from_chars(tapes.symbols)} {tapes.length}" }
 
 pub fn parse_step_limit(text: Str) -> StepLimit {
   if text.trim().replace(",", "").to_int() is some(number) and StepLimit.of(number) is some(limit) {

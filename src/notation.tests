@@ -95,3 +95,17 @@ test "a mistake in a goal is explained" {
   )
   expect goal_mistake(text).contains(reason)
 }
+
+fn tape_set_mistake(text: Str) -> Text {
+  _ = parse_tape_set(text) catch mistake { return mistake.message }
+  ""
+}
+
+test "a mistake in the tapes is explained" {
+  expect tape_set_mistake(each("", "ab", "a b 2")).starts_with("Write SYMBOLS LENGTH")
+  expect tape_set_mistake(each("ab 16", "0123456789 20")) == "That's more than 100,000 tapes."
+  expect tape_set_mistake(each("a 21", "a -1", "a b", "a 99999999999999999999")).contains("0 to 20")
+  expect tape_set_mistake(each("aa 2", "aba 0")).contains("only once")
+  expect tape_set_mistake(each("a_ 2", "_ 0")).contains("blank")
+  expect tape_set_mistake("a字 2").contains("one column")
+}

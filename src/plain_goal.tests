@@ -66,3 +66,13 @@ fn spelled(parts: [Str], values: Map<Text, Text>) -> List<Text> {
     if part.starts_with("~") { backwards(value) } else { value }
   })
 }
+
+pub fn plain_tapes(symbols: Str, length: Int) -> List<Text> {
+  var tapes: List<Text> = [""], longest: List<Text> = [""]
+  for _ in 0..length {
+    longest = longest.flat_map(tape => symbols.char_list().map(symbol => "{tape}{symbol}"))
+    tapes.extend(longest)
+  }
+
+  tapes
+}

@@ -145,7 +145,9 @@ fn Window.raise_warnings(edit self, edit rng: random.Rng) -> List<Text> {
   if rng.below(2) == 0 {
     write_file("shopping list")
     @press("r")
-    warnings.push("Not loaded: line 1: Expected start STATE, limit STEPS, a rule or an example.")
+    warnings.push(
+      "Not loaded: line 1: Expected start STATE, limit STEPS, a rule, an example, a goal or tapes."
+    )
   }
 
   warnings
