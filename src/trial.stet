@@ -1,0 +1,97 @@
+// Tries a bench's tapes against its goals, one tape at a time.
+import ./bench { Bench }
+import ./example { Example, Verdict }
+import ./goal { Goal }
+import ./look
+import ./machine { Machine }
+import ./outcome { Outcome, StepLimit }
+import ./setup { Setup }
+import ./tape_set { TapeSet }
+
+// The most failing tapes that are listed, and the most undecided ones.
+const max_listed = 100
+
+// All of a bench that a trial depends on.
+pub data Plan { machine: Machine, step_limit: StepLimit, goals: List<Goal>, tapes: TapeSet }
+
+// Without goals or tapes, there's nothing to try.
+pub fn Plan.of(bench: Bench) -> Plan? {
+  tapes = try bench.tapes
+  if bench.goals.is_empty() { return none }
+  Plan { machine: bench.machine, step_limit: bench.step_limit, goals: bench.goals, tapes }
+}
+
+// How the tape with this number did against the goal that decided it. The outcome is only kept in
+// words, since its tape may have a million cells.
+pub data Finding {
+  number: Size,
+  goal: Size,
+  example: Example,
+  verdict: Verdict,
+  got: Text,
+  steps: Size,
+}
+
+// Returns none if the tape fits no goal.
+fn Plan.judge(self, number: Size) -> Finding? {
+  tape = @tapes.tape(number)
+  for index, goal in @goals {
+    example = goal.example_for(tape) else continue
+    outcome = Outcome.of(Setup { machine: @machine, input: example.input }, @step_limit)
+    return Finding {
+      number,
+      goal: index,
+      verdict: example.verdict(outcome),
+      got: look.result_text(example, outcome),
+      steps: outcome.steps,
+      example,
+    }
+  }
+
+  none
+}
+
+pub type Trial {
+  pub readonly plan: Frozen<Plan>,
+  pub readonly total: Size,
+  pub readonly tried: Size = 0,
+  pub readonly passed: Size = 0,
+  pub readonly failed: Size = 0,
+  pub readonly undecided: Size = 0,
+  pub readonly skipped: Size = 0,
+  // How many tapes each goal has decided.
+  pub readonly by_goal: List<Size>,
+  // The first failures, and then the first undecided tapes.
+  pub readonly listed: List<Frozen<Finding>> = [],
+}
+
+pub fn Trial.new(take plan: Plan) -> Trial {
+  total = plan.tapes.count() else panic("too many tapes are refused when they're read")
+  Trial { by_goal: List.filled(plan.goals.size, 0), plan: Frozen.of(plan), total }
+}
+
+pub fn Trial.is_done(self) -> Bool { @tried == @total }
+
+pub fn Trial.try_next(edit self) {
+  require not @is_done()
+
+  found = @plan.judge(@tried)
+  @tried += 1
+  finding = found else {
+    @skipped += 1
+    return
+  }
+
+  @by_goal[finding.goal] += 1
+  match finding.verdict {
+    :passed => @passed += 1
+    :failed => {
+      if @failed < max_listed { @listed.insert(@failed, Frozen.of(finding)) }
+      @failed += 1
+    }
+    :undecided => {
+      if @undecided < max_listed { @listed.push(Frozen.of(finding)) }
+      @undecided += 1
+    }
+  }
+}
