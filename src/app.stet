@@ -1,6 +1,7 @@
 // The state of the interface, and what the student can do to it. It knows nothing about the screen.
 import ./bench { Bench }
 import ./example { Example }
+import ./goal { Goal }
 import ./machine { Rule }
 import ./notation { Mistake }
 import ./prompt { Prompt, Topic }
@@ -14,11 +15,13 @@ pub type App {
   pub selected: Selection = Selection {},
   pub prompt: Prompt? = none,
   pub replay: Replay? = none,
+  // While the goals' screen is open, this is the overview's panel to go back to.
+  pub goals_opened_from: Panel? = none,
   pub shows_help: Bool = false,
 }
 
 // Each is named after its control.
-pub type Panel = table | examples | missing | unused
+pub type Panel = table | examples | missing | unused | goals
 
 // The panel that last had the focus, and the cursor's place in the table and in each list.
 pub data Selection {
@@ -28,6 +31,7 @@ pub data Selection {
   example: Size = 0,
   missing: Size = 0,
   unused: Size = 0,
+  goal: Size = 0,
 }
 
 pub fn App.new(take bench: Bench) -> App { App { report: Frozen.of(Report.of(bench)) } }
@@ -117,6 +121,14 @@ pub fn App.remove_rule(edit self, slot: Slot) {
 
 pub fn App.remove_example(edit self, index: Size) { @change(bench => bench.examples.remove(index)) }
 
+pub fn App.remove_goal(edit self, index: Size) { @change(bench => bench.goals.remove(index)) }
+
+pub fn App.move_goal_up(edit self, index: Size) {
+  if index == 0 { return }
+  @change(bench => bench.goals.swap(index - 1, index))
+  @selected.goal = index - 1
+}
+
 pub fn App.start_at_cursor(edit self) {
   state = @cursor().state
   @change(bench => bench.machine.start = state)
@@ -137,6 +149,11 @@ fn App.apply(edit self, answer: Prompt) {
   match answer.topic {
     :rule(slot) => @put_rule(slot, notation.parse_rule(answer.text))
     :example(index) => @put_example(index, notation.parse_example(answer.text))
+    :goal(index) => @put_goal(index, notation.parse_goal(answer.text))
+    :tapes => {
+      tapes = notation.parse_tape_set(answer.text)
+      @change(bench => bench.tapes = tapes)
+    }
     :step_limit => {
       limit = notation.parse_step_limit(answer.text)
       @change(bench => bench.step_limit = limit)
@@ -179,5 +196,13 @@ fn App.put_example(edit self, edited: Size?, example: Example) {
   @change(bench => match edited {
     some(index) => bench.examples[index] = example
     none => bench.examples.push(example)
+  })
+}
+
+fn App.put_goal(edit self, edited: Size?, goal: Goal) {
+  @selected.goal = edited else @report.bench.goals.size
+  @change(bench => match edited {
+    some(index) => bench.goals[index] = goal
+    none => bench.goals.push(goal)
   })
 }

@@ -3,8 +3,8 @@ import ./bench { Bench }
 import ./notation
 import ./report { Slot }
 
-// A rule or an example that's new has no place yet.
-pub type Topic = rule(Slot?) | example(Size?) | step_limit
+// A rule, an example or a goal that's new has no place yet.
+pub type Topic = rule(Slot?) | example(Size?) | goal(Size?) | tapes | step_limit
 
 pub data Prompt { topic: Topic, text: Text, mistake: Text = "" }
 
@@ -16,7 +16,9 @@ pub fn Prompt.new(take topic: Topic, bench: Bench) -> Prompt {
       none => "{slot.state} {slot.symbol} -> "
     }
     :example(some(index)) => notation.example_text(bench.examples[index])
-    :rule(none) | :example(none) => ""
+    :goal(some(index)) => notation.goal_text(bench.goals[index])
+    :rule(none) | :example(none) | :goal(none) => ""
+    :tapes => bench.tapes.map(tapes => notation.tape_set_text(tapes)) else ""
     :step_limit => "{bench.step_limit}"
   }
 
@@ -26,6 +28,8 @@ pub fn Prompt.new(take topic: Topic, bench: Bench) -> Prompt {
 pub table title(topic: Topic) -> Str {
   :rule(_)    => "Rule: STATE READ -> WRITE MOVE NEXT"
   :example(_) => "Example: TAPE -> RESULT"
+  :goal(_)    => "Goal: PATTERN -> RESULT"
+  :tapes      => "Tapes: SYMBOLS LENGTH"
   :step_limit => "Step limit"
 }
 
@@ -39,6 +43,11 @@ pub fn hint(topic: Topic) -> Str {
       As in: abba -> accept. RESULT is accept, reject, halt or endless.
       To check the final tape too: 1011 -> halt 1100. An empty tape is _.
       """
+    :goal(_) => """
+      As in: a^n b^n -> accept, or with a final tape: $w 0 -> halt $w 1.
+      a^n is a, n times. $w is any word, and ~w is that word backwards.
+      """
+    :tapes => "As in: ab 8, for every tape of 0 to 8 of the symbols a and b."
     :step_limit => "A run that's still going after this many steps is undecided."
   }
 }

@@ -18,6 +18,14 @@ pub const increment: Str = embed "../samples/increment.tm"
 pub const palindrome: Str = embed "../samples/palindrome.tm"
 pub const fates: Str = embed "../samples/fates.tm"
 
+pub const palindrome_goals = """
+  goal $w ~w -> accept
+  goal $w a ~w -> accept
+  goal $w b ~w -> accept
+  goal $w -> reject
+
+  """
+
 pub data Student { app: App, session: ui.Session }
 
 pub fn Student.new(file: Str) -> Student {

@@ -3,6 +3,7 @@ import extra/term_ui as ui
 import ./app { App, Panel }
 import ./coverage_view
 import ./examples_view
+import ./goals_view
 import ./look
 import ./prompt { hint, title }
 import ./replay_view
@@ -37,7 +38,14 @@ pub fn show(edit app: App) {
 
   ui.with_size((columns, rows) => {
     room = Room { columns, rows, focused: app.selected.panel }
-    if app.replay is none { overview(edit app, room) } else { replay_view.show(edit app) }
+    if app.replay is not none {
+      replay_view.show(edit app)
+    } else if app.goals_opened_from is not none {
+      goals_view.show(edit app, room)
+    } else {
+      overview(edit app, room)
+    }
+
     shared_keys(edit app)
 
     // The list of keys gives way to a panel, unless there's no room for one anyway.
@@ -66,6 +74,11 @@ fn overview(edit app: App, room: Room) {
     examples_view.show(edit app, room)
     coverage_view.show(edit app, room, max_rows: rows / 7)
   })
+
+  if ui.is_pressed(:char('g'), help: "goals") {
+    app.goals_opened_from = app.selected.panel
+    ui.focus("goals")
+  }
 }
 
 fn prompt_dialog(edit app: App) {
