@@ -7,10 +7,12 @@ import ./notation { Mistake }
 import ./prompt { Prompt, Topic }
 import ./replay { Replay }
 import ./report { Report, Slot }
+import ./trial { Plan, Trial }
 
 pub type App {
   // The whole App is copied for each key, and a report can be large.
   pub readonly report: Frozen<Report>,
+  pub readonly trial: Trial?,
   pub readonly past: List<Frozen<Bench>> = [],
   pub selected: Selection = Selection {},
   pub prompt: Prompt? = none,
@@ -34,7 +36,9 @@ pub data Selection {
   goal: Size = 0,
 }
 
-pub fn App.new(take bench: Bench) -> App { App { report: Frozen.of(Report.of(bench)) } }
+pub fn App.new(take bench: Bench) -> App {
+  App { trial: Trial.of(bench), report: Frozen.of(Report.of(bench)) }
+}
 
 // The cursor stops at the edges of the table.
 pub fn App.move_cursor(edit self, rows: Int, columns: Int) {
@@ -94,6 +98,7 @@ fn App.retest(edit self, take bench: Bench) {
 
   slot = @cursor()
   if bench.examples != @report.bench.examples { @replay = none }
+  if Plan.of(bench) != Plan.of(@report.bench) { @trial = Trial.of(bench) }
   @report = Frozen.of(Report.of(bench))
   @put_cursor(slot)
   if edit @replay is some(replay) {
@@ -101,6 +106,12 @@ fn App.retest(edit self, take bench: Bench) {
     replay = Replay.new(@report.value, replay.example)
     replay.go_to(step)
   }
+}
+
+pub fn App.is_trying(self) -> Bool { @trial is some(trial) and not trial.is_done() }
+
+pub fn App.try_next_tape(edit self) {
+  if edit @trial is some(trial) { trial.try_next() }
 }
 
 pub fn App.open_example(edit self, index: Size) {

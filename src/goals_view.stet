@@ -1,18 +1,63 @@
-// The screen for the goals.
+// The screen for the goals, and for the tapes that don't meet them.
 import extra/term_ui as ui
+import extra/tui { Run }
 import ./app { App }
 import ./bench { Bench }
+import ./look
 import ./notation
 import ./room { Room }
 
-const goal_columns = [ui.TableColumn { title: "Goal", width: :fill }]
+// Tapes are tried in turns, between which the keys are read.
+const turn_time = 30ms
+
+const goal_columns = [
+  ui.TableColumn { title: "Goal", width: :fill },
+  ui.TableColumn { title: "Decides", width: :fixed(7), align: :right },
+]
 
 pub fn show(edit app: App, room: Room) {
+  if app.is_trying() and ui.every("trial", 1ms) { take_turn(edit app) }
+
+  line = status(app)
+  ui.text(line.text, style: line.style)
   goals(edit app, room)
   if ui.is_pressed(:char('t'), help: "tapes") { app.ask(:tapes) }
   if ui.is_pressed(:escape, help: "close") and app.goals_opened_from.take() is some(panel) {
     ui.focus(panel.name)
   }
+}
+
+fn take_turn(edit app: App) {
+  start = Clock.monotonic()
+  app.try_next_tape()
+  while app.is_trying() and Clock.monotonic() - start < turn_time { app.try_next_tape() }
+}
+
+fn status(app: App) -> Run {
+  bench = app.report.bench
+  trial = app.trial else return Run {
+    text: advice(not bench.goals.is_empty(), bench.tapes is not none),
+    style: look.plain,
+  }
+
+  total = trial.total.with_commas()
+  if not trial.is_done() {
+    return Run { text: "Trying: {trial.tried.with_commas()} of {total} tapes", style: look.plain }
+  }
+
+  counts = [
+    "{trial.passed.with_commas()} pass",
+    "{trial.failed.with_commas()} fail",
+    "{trial.undecided.with_commas()} undecided",
+    "{trial.skipped.with_commas()} skipped",
+  ]
+  Run { text: "Tried {total} tapes: {counts.join(", ")}", style: look.strong }
+}
+
+table advice(has_goals: Bool, has_tapes: Bool) -> Str {
+  false | false => "Press a to add a goal, and t to set the tapes."
+  false | true  => "No goals yet. Press a to add a goal."
+  true  | _     => "No tapes yet. Press t to set the tapes."
 }
 
 fn goals(edit app: App, room: Room) {
@@ -29,9 +74,7 @@ fn goals(edit app: App, room: Room) {
         goal_columns,
         count,
         app.selected.goal,
-        (row, _) => {
-          if room.item_label(notation.goal_text(app.report.bench.goals[row])) { legible.push(row) }
-        },
+        (row, column) => goal_cell(app, row, column, room, edit legible),
       )
 
       is_seen = rows > 1 and legible.has(app.selected.goal)
@@ -49,4 +92,12 @@ fn goals(edit app: App, room: Room) {
 fn goals_title(bench: Bench) -> Text {
   tapes = bench.tapes else return "Goals"
   "Goals (tapes {notation.tape_set_text(tapes)})"
+}
+
+fn goal_cell(app: App, row: Size, column: Size, room: Room, edit legible: List<Size>) {
+  if column == 0 {
+    if room.item_label(notation.goal_text(app.report.bench.goals[row])) { legible.push(row) }
+  } else if app.trial is some(trial) {
+    ui.label(trial.by_goal[row].with_commas(), align: :right)
+  }
 }

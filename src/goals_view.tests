@@ -1,3 +1,4 @@
+import clock { FakeClock }
 import ./bench_text
 import ./student { Student, clear_line, down, end, escape, palindrome, palindrome_goals }
 
@@ -41,4 +42,68 @@ test "with no goals, there's nothing to edit, delete or move" {
   var student = Student.new(palindrome)
   before = student.press("g")
   expect student.press("edk\r") == before
+}
+
+test "without goals or tapes, nothing is tried, and the screen says which key supplies them" {
+  (goal, tapes) = each(("", ""), ("goal $w -> halt", ""), ("", "tapes ab 2"))
+  var student = Student.new(goal + tapes)
+  student.press("g")
+  screen = student.wait()
+  expect screen.contains("a to add a goal") == goal.is_empty()
+  expect screen.contains("t to set the tapes") == tapes.is_empty()
+  expect not screen.contains("Tried") and not screen.contains("Trying")
+}
+
+test "the trial's counts are shown, and how many tapes each goal decides" {
+  var student = Student.new(sample)
+  student.session.resize(each((80, 24), (60, 10)))
+  expect student.press("g").contains("Trying: 0 of 511 tapes")
+  screen = student.wait()
+  expect screen.contains("Tried 511 tapes: 496 pass, 15 fail, 0 undecided, 0 skipped")
+  for row in ["$w ~w -> accept 31", "a ~w -> accept 15", "b ~w -> accept 15", "$w -> reject 450"] {
+    expect screen.contains(row)
+  }
+
+  expect student.session.next_timeout() is none
+}
+
+// Each tape seems to take 10 ms on this clock.
+const slow_step = 10
+
+fn Student.tried(self) -> Size? { @app.trial?.tried }
+
+test "tapes are only tried while the screen is showing" with Clock = FakeClock { step: slow_step } {
+  var student = Student.new(sample)
+  student.press("")
+  student.wait()
+  expect student.press("g").contains("Trying: 0 of")
+  expect student.wait().contains("Trying: 3 of 511 tapes")
+  student.press(escape)
+  student.wait()
+  expect student.session.next_timeout() is none
+  expect student.press("g").contains("Trying: 3 of")
+  expect student.wait().contains("Trying: 6 of")
+}
+
+test "only the machine, the limit, the goals and the tapes start the trial afresh" {
+  (keys, tried) = each(
+    ("{escape}d", 0),
+    ("{escape}{down}s", 0),
+    ("l0\r", 0),
+    ("d", 0),
+    ("{down}k", 0),
+    ("t{clear_line}ba 8\r", 0),
+    ("ke\rt\rl\r??", 511),
+    ("{escape}\td", 511),
+    ("{escape}\tac -> halt\r", 511),
+  )
+  var student = Student.new(sample)
+  student.press("g")
+  student.wait()
+  student.press(keys)
+  expect student.tried() == tried
+  student.press("g")
+  student.wait()
+  student.press("u")
+  expect student.tried() == tried
 }

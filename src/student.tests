@@ -43,4 +43,11 @@ pub fn Student.press(edit self, keys: Str) -> ignorable Text {
   @frame().text().lines().map(line => line.words().list().join(" ")).join("\n")
 }
 
+// Returns the screen once the trial has had a turn. With a clock that stands still, that's all it
+// needs.
+pub fn Student.wait(edit self) -> ignorable Text {
+  @session.advance(1s)
+  @press("")
+}
+
 pub fn Student.highlighted(edit self) -> Text { ui.highlighted_text(@frame()).trim() }

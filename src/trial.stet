@@ -65,7 +65,8 @@ pub type Trial {
   pub readonly listed: List<Frozen<Finding>> = [],
 }
 
-pub fn Trial.new(take plan: Plan) -> Trial {
+pub fn Trial.of(bench: Bench) -> Trial? {
+  plan = try Plan.of(bench)
   total = plan.tapes.count() else panic("too many tapes are refused when they're read")
   Trial { by_goal: List.filled(plan.goals.size, 0), plan: Frozen.of(plan), total }
 }

@@ -7,7 +7,7 @@ import ./report { Report }
 import ./student { increment }
 
 fn finished(bench: Bench) -> Trial {
-  var trial = Trial.new(Plan.of(bench) else panic("there's nothing to try"))
+  var trial = Trial.of(bench) else panic("there's nothing to try")
   while not trial.is_done() { trial.try_next() }
   trial
 }
@@ -19,7 +19,7 @@ fn Trial.lines(self) -> List<Text> {
 }
 
 test "there's nothing to try without goals or tapes" {
-  expect Plan.of(bench_text.parse(each("", "tapes ab 2", "goal $w -> accept"))) is none
+  expect Trial.of(bench_text.parse(each("", "tapes ab 2", "goal $w -> accept"))) is none
 }
 
 test "the increment sample fails on the tapes that are all ones" {
