@@ -23,7 +23,7 @@ pub type App {
 }
 
 // Each is named after its control.
-pub type Panel = table | examples | missing | unused | goals
+pub type Panel = table | examples | missing | unused | goals | counterexamples
 
 // The panel that last had the focus, and the cursor's place in the table and in each list.
 pub data Selection {
@@ -34,6 +34,7 @@ pub data Selection {
   missing: Size = 0,
   unused: Size = 0,
   goal: Size = 0,
+  counterexample: Size = 0,
 }
 
 pub fn App.new(take bench: Bench) -> App {
@@ -98,7 +99,11 @@ fn App.retest(edit self, take bench: Bench) {
 
   slot = @cursor()
   if bench.examples != @report.bench.examples { @replay = none }
-  if Plan.of(bench) != Plan.of(@report.bench) { @trial = Trial.of(bench) }
+  if Plan.of(bench) != Plan.of(@report.bench) {
+    @trial = Trial.of(bench)
+    @selected.counterexample = 0
+  }
+
   @report = Frozen.of(Report.of(bench))
   @put_cursor(slot)
   if edit @replay is some(replay) {
@@ -110,8 +115,21 @@ fn App.retest(edit self, take bench: Bench) {
 
 pub fn App.is_trying(self) -> Bool { @trial is some(trial) and not trial.is_done() }
 
+// The selection stays on its tape, even if a failure is listed above it.
 pub fn App.try_next_tape(edit self) {
-  if edit @trial is some(trial) { trial.try_next() }
+  edit trial = @trial else return
+  number = trial.listed.get(@selected.counterexample)?.number
+  trial.try_next()
+  if trial.listed.find_where(finding => finding.number == number) is some(row) {
+    @selected.counterexample = row
+  }
+}
+
+pub fn App.open_counterexample(edit self, example: Example) {
+  index = @report.bench.examples.find(example) else @report.bench.examples.size
+  if index == @report.bench.examples.size { @change(bench => bench.examples.push(example)) }
+  @selected.example = index
+  @open_example(index)
 }
 
 pub fn App.open_example(edit self, index: Size) {

@@ -6,7 +6,7 @@ import ./notation
 import ./report { Report }
 import ./room { Room }
 
-const columns = [
+pub const columns = [
   ui.TableColumn { title: "Verdict", width: :fixed(11) },
   ui.TableColumn { title: "Tape", width: :weighted(3) },
   ui.TableColumn { title: "Expected", width: :weighted(4) },

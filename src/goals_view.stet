@@ -3,9 +3,11 @@ import extra/term_ui as ui
 import extra/tui { Run }
 import ./app { App }
 import ./bench { Bench }
+import ./examples_view
 import ./look
 import ./notation
 import ./room { Room }
+import ./trial { Finding }
 
 // Tapes are tried in turns, between which the keys are read.
 const turn_time = 30ms
@@ -21,6 +23,7 @@ pub fn show(edit app: App, room: Room) {
   line = status(app)
   ui.text(line.text, style: line.style)
   goals(edit app, room)
+  counterexamples(edit app, room)
   if ui.is_pressed(:char('t'), help: "tapes") { app.ask(:tapes) }
   if ui.is_pressed(:escape, help: "close") and app.goals_opened_from.take() is some(panel) {
     ui.focus(panel.name)
@@ -85,7 +88,7 @@ fn goals(edit app: App, room: Room) {
     if count == 0 { return }
     if ui.is_pressed(:char('e'), help: "edit") { app.ask(:goal(index)) }
     if ui.is_pressed(:char('d'), help: "delete") and is_seen { app.remove_goal(index) }
-    if ui.is_pressed(:char('k'), help: "move up") { app.move_goal_up(index) }
+    if ui.is_pressed(:char('k'), help: "up") { app.move_goal_up(index) }
   })
 }
 
@@ -99,5 +102,35 @@ fn goal_cell(app: App, row: Size, column: Size, room: Room, edit legible: List<S
     if room.item_label(notation.goal_text(app.report.bench.goals[row])) { legible.push(row) }
   } else if app.trial is some(trial) {
     ui.label(trial.by_goal[row].with_commas(), align: :right)
+  }
+}
+
+fn counterexamples(edit app: App, room: Room) {
+  // A run that was opened here comes back here, whether Esc, undo or a reload closed it.
+  if room.focused is :counterexamples { ui.autofocus("counterexamples") }
+
+  title = "Counterexamples (step limit {app.report.bench.step_limit.with_commas()})"
+  ui.panel(title, height: room.share([:counterexamples], :fill), padding: (1, 0), () => {
+    listed = app.trial?.listed else []
+    app.selected.counterexample = ui.table_list(
+      "counterexamples",
+      examples_view.columns,
+      listed.size,
+      app.selected.counterexample,
+      (row, column) => counterexample_cell(listed[row].value, column),
+    )
+
+    finding = listed.get(app.selected.counterexample) else return
+    if ui.is_pressed(:enter, help: "open") { app.open_counterexample(copy finding.example) }
+  })
+}
+
+fn counterexample_cell(finding: Finding, column: Size) {
+  match column {
+    0 => ui.label(look.verdict_text(finding.verdict), style: look.verdict_style(finding.verdict))
+    1 => ui.label(notation.tape_text(finding.example.input))
+    2 => ui.label(notation.expectation_text(finding.example.expected))
+    3 => ui.label(finding.got)
+    else => ui.label(finding.steps.with_commas(), align: :right)
   }
 }

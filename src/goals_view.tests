@@ -1,6 +1,6 @@
 import clock { FakeClock }
 import ./bench_text
-import ./student { Student, clear_line, down, end, escape, palindrome, palindrome_goals }
+import ./student { Student, clear_line, down, end, escape, fates, palindrome, palindrome_goals }
 
 const sample = palindrome + palindrome_goals + "tapes ab 8\n"
 
@@ -106,4 +106,101 @@ test "only the machine, the limit, the goals and the tapes start the trial afres
   student.wait()
   student.press("u")
   expect student.tried() == tried
+}
+
+fn listed_rows(screen: Str) -> List<Text> {
+  rows = screen.lines().filter(line => line.starts_with("│ ✗") or line.starts_with("│ ?"))
+  rows.map(row => row.replace("│", "").words().list().join(" "))
+}
+
+// The trial has had a turn, and Counterexamples has the focus.
+fn at_counterexamples(file: Str) -> Student {
+  var student = Student.new(file)
+  student.press("g\t")
+  student.wait()
+  student
+}
+
+test "the shortest counterexamples are listed first, with the examples' columns" {
+  var student = at_counterexamples(sample)
+  screen = student.press("")
+  expect screen.contains("Verdict Tape Expected Got Steps")
+  for index, (tape, steps) in [("b", 3), ("aba", 15), ("bbb", 15), ("aabaa", 31)] {
+    expect listed_rows(screen)[index].starts_with("✗ fail {tape} accept endless: marches {steps}")
+  }
+}
+
+test "a counterexample is opened as an example, and the machine is mended from there" {
+  var student = at_counterexamples(sample)
+  expect student.press("\r").contains("Step 3 of 3")
+  expect student.app.report.bench == bench_text.parse(sample + "example b -> accept")
+
+  student.press("e{clear_line}want_b _ -> _ S accept\r")
+  student.wait()
+  expect student.press(escape).contains("Trying: 0 of 511")
+  expect student.session.focused_name() == "counterexamples"
+  mended = student.wait()
+  expect mended.contains("Tried 511 tapes: 511 pass, 0 fail, 0 undecided, 0 skipped")
+  expect listed_rows(mended).is_empty()
+
+  overview = student.press(escape)
+  expect overview.contains("6 of 6 pass") and overview.contains("want_b a -> a S reject")
+
+  student.press("gu")
+  expect student.session.focused_name() == "goals" and student.wait().contains("15 fail")
+  expect student.press("\t{down}\r").contains("✗ fail: aba -> accept")
+  expect student.app.report.bench.examples.size == 6 and student.app.replay?.example == 4
+}
+
+test "undoing an opened counterexample comes back to the list as it was" {
+  var student = at_counterexamples(sample)
+  before = student.press(down + down)
+  expect student.press("\r").contains("✗ fail: bbb")
+  expect student.press("u") == before and student.highlighted().contains("bbb")
+}
+
+test "the empty tape is the same example as _, and another result is another example" {
+  (written, count) = each(("_ -> halt _", 1), ("_ -> halt", 2))
+  var student = at_counterexamples("example {written}\ngoal $w -> halt $w\ntapes a 0")
+  student.press("\r")
+  expect student.app.report.bench.examples.size == count
+}
+
+test "the first goal that fits decides, so moving one up changes the trial" {
+  var student = Student.new(sample.replace("_ R want_b", "_ S accept"))
+  student.press("g{end}k")
+  screen = student.wait()
+  expect screen.lines()[3..7].join("").replace("│", "").words().list().join(" ")
+    == "$w ~w -> accept 31 $w a ~w -> accept 15 $w -> reject 465 $w b ~w -> accept 0"
+  expect screen.contains(" 15 fail")
+    and listed_rows(screen)[0].starts_with("✗ fail b reject accept")
+
+  var later = at_counterexamples(bench_text.format(student.app.report.bench))
+  expect later.press("").lines()[..22] == screen.lines()[..22]
+}
+
+test "failures are listed before undecided tapes" {
+  file = sample.replace("limit 10000", "limit 5").replace("tapes ab 8", "tapes ba 2")
+  var student = at_counterexamples(file)
+  screen = student.press("")
+  expect screen.contains("Tried 7 tapes: 4 pass, 1 fail, 2 undecided, 0 skipped")
+  expect listed_rows(screen) == [
+    "✗ fail b accept endless: marches 3",
+    "? undecided bb accept step limit reached 5",
+    "? undecided aa accept step limit reached 5",
+  ]
+}
+
+test "rows appear as they're found, and the selection stays on its tape"
+    with Clock = FakeClock { step: slow_step } {
+  goals = "rule return c -> 0 R return\ngoal $w -> endless\ntapes c0 15"
+  var student = at_counterexamples(fates.replace("limit 10000", "limit 100") + goals)
+  student.wait()
+  expect listed_rows(student.press(end)).size == 6
+  for _ in 0..80 {
+    expect student.wait().contains("Trying: ")
+    expect student.highlighted().words().list()[..3] == ["?", "undecided", "c0"]
+  }
+
+  expect student.app.selected.counterexample == 102
 }

@@ -31,7 +31,7 @@ pub fn show(edit app: App) {
 
   if ui.is_pressed(:escape, help: "close") {
     app.replay = none
-    ui.focus("examples")
+    if app.goals_opened_from is none { ui.focus("examples") }
   }
 }
 

@@ -57,8 +57,9 @@ pub fn show(edit app: App) {
 }
 
 fn shared_keys(edit app: App) {
-  // An open example's own keys leave no room to list this one.
-  if ui.is_pressed(:char('l'), help: if app.replay is none { "limit" } else { "" }) {
+  // The other screens' own keys leave no room to list this one.
+  is_overview = app.replay is none and app.goals_opened_from is none
+  if ui.is_pressed(:char('l'), help: if is_overview { "limit" } else { "" }) {
     app.ask(:step_limit)
   }
 
