@@ -19,6 +19,8 @@ pub type App {
   pub replay: Replay? = none,
   // While the goals' screen is open, this is the overview's panel to go back to.
   pub goals_opened_from: Panel? = none,
+  // After a long turn, the trial rests so that the keys can catch up.
+  pub rests_until: MonotonicTime? = none,
   pub shows_help: Bool = false,
 }
 
@@ -104,7 +106,7 @@ fn App.retest(edit self, take bench: Bench) {
     @selected.counterexample = 0
   }
 
-  @report = Frozen.of(Report.of(bench))
+  @report = Frozen.of(@report.revised(bench))
   @put_cursor(slot)
   if edit @replay is some(replay) {
     step = replay.run.steps()

@@ -204,3 +204,13 @@ test "rows appear as they're found, and the selection stays on its tape"
 
   expect student.app.selected.counterexample == 102
 }
+
+test "after a slow tape, a key is answered before the next tape is begun"
+    with Clock = FakeClock { step: 1000 } {
+  var student = at_counterexamples(sample)
+  Clock.step = 0
+  student.session.advance(1s)
+  expect student.press("\t").contains("Trying: 1 of") and student.session.focused_name() == "goals"
+  Clock.step = 1000
+  expect student.wait().contains("Trying: 2 of")
+}

@@ -94,9 +94,41 @@ spec fn is_empty(machine: Machine, slot: Slot) -> Bool {
 pub fn Report.of(take bench: Bench) -> Report {
   claim result.bench == bench
 
+  outcomes = bench.examples.map(example => Outcome.of(bench.setup(example), bench.step_limit))
+  Report.of_outcomes(bench, outcomes)
+}
+
+// The report on an edited bench. A run that the edit can't have changed isn't repeated, so slow
+// examples don't hold up the keys of the goals' screen.
+pub fn Report.revised(self, take bench: Bench) -> Report {
+  claim result.bench == bench
+
+  if bench.machine != @bench.machine or bench.step_limit != @bench.step_limit {
+    return Report.of(bench)
+  }
+
+  outcomes = List.filled_by(bench.examples.size, index => {
+    example = bench.examples[index]
+    if @bench.examples.get(index) is some(earlier) and earlier.input == example.input {
+      @outcomes[index]
+    } else {
+      Outcome.of(bench.setup(example), bench.step_limit)
+    }
+  })
+
+  Report.of_outcomes(bench, outcomes)
+}
+
+fn Report.of_outcomes(take bench: Bench, take outcomes: List<Outcome>) -> Report {
+  proved require outcomes.size == bench.examples.size
+  proved require every index, outcome in outcomes {
+    outcome.is_true_of(bench.setup(bench.examples[index]), bench.step_limit)
+  }
+
+  claim result.bench == bench
+
   states = bench.states()
   symbols = bench.symbols()
-  outcomes = bench.examples.map(example => Outcome.of(bench.setup(example), bench.step_limit))
 
   // A rule that an example needed matters more than one that may never be reached.
   missing =

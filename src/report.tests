@@ -1,6 +1,7 @@
 import ./example { Example }
 import ./helpers { short_setup }
 import ./machine { Rule }
+import ./bench_text
 
 fn report_of(rules: Str, inputs: [Str]) -> Report {
   examples = inputs.map(input => Example { input: input.char_list(), expected: :endless })
@@ -41,4 +42,19 @@ test "a rule is unused until some example applies it, even one that never stops"
 test "a rule that's only applied late in an endless run's lap isn't unused" {
   // The lap has six steps, and the last rule is for a symbol that never comes up.
   expect report_of("a_1Rb b_1Rc c__Ld d1_Le e1_Sf f__Sa a22Ra", [""]).unused == [6]
+}
+
+test "a revised report is the same as a new one" {
+  file = "limit 9\nrule a 1 -> 1 R a\nrule a 0 -> 0 S halt\nexample 11 -> halt\nexample 0 -> halt\n"
+  edited = each(
+    file + "goal $w -> halt",
+    file + "example 2 -> halt",
+    file + "start b",
+    file.replace("example 11 -> halt\n", ""),
+    file.replace("0 -> halt", "0 -> accept"),
+    file.replace("limit 9", "limit 1"),
+    file.replace("1 R a", "1 L a"),
+  )
+  bench = bench_text.parse(edited)
+  expect Report.of(bench_text.parse(file)).revised(bench) == Report.of(bench)
 }

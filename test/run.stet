@@ -76,8 +76,62 @@ fn delete_in_a_short_window() {
   session([("\t", "stuck at a _"), ("\t\t", "a 0 -> 0 S halt"), ("d", "Unused rules: 0")], 60, 10)
 }
 
+// The first goal is the slowest kind to fit, and gets the longest tapes. The others get as many
+// tapes as the bench allows of two symbols.
+fn try_many_tapes() {
+  io.save(
+    "bench.tm",
+    """
+      rule s a -> a S accept
+      rule s b -> b S reject
+      rule s _ -> _ S accept
+      goal $a $b $c $d x -> halt
+      goal a^n b^n -> accept
+      """,
+  )
+  session([
+    ("", "Table"),
+    ("ga$w -> reject\rta 20\r", "Tried 21 tapes: 1 pass, 20 fail, 0 undecided, 0 skipped"),
+    ("\t\r", "✗ fail: a -> reject"),
+  ])
+  session([
+    ("", "0 of 1 pass"),
+    ("gdt\x15ab 15\r", "Tried 65,535 tapes: 32,775 pass, 32,760 fail, 0 undecided, 0 skipped"),
+  ])
+}
+
+// Half of the tapes take a million steps each, so this trial would last for half an hour.
+fn work_during_a_long_trial() {
+  io.save(
+    "bench.tm",
+    """
+      limit 1000000
+      rule choose c -> 0 S count
+      rule count 0 -> 1 R return
+      rule count 1 -> 0 L count
+      rule count _ -> 1 R return
+      rule return 0 -> 0 R return
+      rule return c -> 0 R return
+      rule return _ -> _ L count
+      goal $w -> endless
+      tapes c0 15
+      """,
+  )
+  session([
+    ("", "Table"),
+    ("g", "? undecided"),
+    ("\t", "enter open"),
+    ("\x1b[F\r", "Step 1,000,000 of 1,000,000"),
+    ("\x1b", "Trying: "),
+    ("\x1b", "0 of 1 pass"),
+    ("g", "Trying: "),
+  ])
+}
+
 fn main() {
   write_a_machine_and_come_back()
   take_a_million_steps()
   delete_in_a_short_window()
+  try_many_tapes()
+  work_during_a_long_trial()
 }
