@@ -26,7 +26,7 @@ pub fn show(edit app: App, room: Room) {
   if app.is_trying() and ui.every("trial", 1ms) { take_turn(edit app) }
 
   line = status(app)
-  ui.text(line.text, style: line.style)
+  ui.column(height: :fixed(status_rows(app, room)), () => ui.text(line.text, style: line.style))
   goals(edit app, room)
   counterexamples(edit app, room)
   if ui.is_pressed(:char('t'), help: "tapes") { app.ask(:tapes) }
@@ -43,6 +43,10 @@ fn take_turn(edit app: App) {
 
   end = Clock.monotonic()
   if end - start >= long_turn { app.rests_until = end + rest_time }
+}
+
+pub fn status_rows(app: App, room: Room) -> Size {
+  min(tui.wrap([status(app)], room.columns).size, room.spare_rows())
 }
 
 fn status(app: App) -> Run {

@@ -1,4 +1,4 @@
-// How the overview makes do with a small window.
+// How the overview and the goals' screen make do with a small window.
 import extra/term_ui as ui
 import extra/tui { Style }
 import ./app { Panel }
@@ -20,6 +20,10 @@ pub data Room { columns: Size, rows: Size, focused: Panel }
 pub fn Room.is_short(self) -> Bool { @rows < min_rows_for_all }
 
 pub fn Room.is_narrow(self) -> Bool { @columns < min_columns_to_cut }
+
+// The rows that other things may take. They give way to a panel, unless there's no room for one
+// anyway.
+pub fn Room.spare_rows(self) -> Size { Size.of(@rows - min_panel_rows) else @rows }
 
 // The size of an element that holds these panels. One that's out of sight is still drawn, with no
 // size, so that Tab reaches it.

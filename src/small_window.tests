@@ -5,6 +5,7 @@ import extra/term_ui as ui
 import extra/tui { Frame }
 import ./look
 import ./notation
+import ./plain_goal { random_goal }
 import ./report { Slot }
 import ./screen
 import ./student { clear_line, down, end, escape, home, increment, left, palindrome, right, up }
@@ -203,6 +204,17 @@ fn Window.shows_selection(edit self, panel: Str) -> Bool? {
       verdict = look.verdict_text(report.verdict(app.selected.example))
       highlights(frame, "{verdict} {notation.tape_text(example.input)}")
     }
+    "goals" => {
+      goal = try report.bench.goals.get(app.selected.goal)
+      highlights(frame, notation.goal_text(goal))
+    }
+    "counterexamples" => {
+      finding = try (try app.trial).listed.get(app.selected.counterexample)
+      highlights(
+        frame,
+        "{look.verdict_text(finding.verdict)} {notation.tape_text(finding.example.input)}",
+      )
+    }
     "missing" => {
       slot = try report.missing.get(app.selected.missing)
       highlights(frame, "{slot.state} {slot.symbol}")
@@ -254,4 +266,70 @@ test "in a window of any size, d only deletes what's on the screen" {
     // It would be easy to pass that by never deleting anything.
     if is_shown and can_delete and columns >= 30 { expect has_deleted }
   }
+}
+
+const goal_panels = ["goals", "counterexamples"]
+
+fn random_file_with_goals(edit rng: random.Rng) -> Text {
+  var file = random_file(edit rng)
+  for _ in 0..rng.below(12) { file.add("goal {random_goal(edit rng, "01")}\n") }
+  if rng.below(8) > 0 { file.add("tapes 01 {rng.below(5)}\n") }
+  file
+}
+
+// Moves about without an edit, and returns the panel that should have the focus.
+fn Window.wander_in_goals(edit self, edit focus: Size, edit rng: random.Rng) -> Text {
+  keys = ["\t", "\t", up, down, home, end, "\x1b[6~"][rng.below(7)]
+  @press(keys)
+  if keys == "\t" { focus = 1 - focus }
+  goal_panels[focus]
+}
+
+test "from 60 by 10 up, the goals' screen shows the selected row, every warning and the counts" {
+  run_as_written()
+  var rng = random.new(u64(each(0..60)))
+  var window = Window.open(random_file_with_goals(edit rng), (80, 24)), focus: Size = 0
+  warnings = window.raise_warnings(edit rng)
+  window.press("g")
+  for turn in 0..10 {
+    size = (60 + rng.below(3) * rng.below(40), 10 + rng.below(15))
+    window.session.resize(if turn % 3 == 0 { (60, 10) } else { size })
+    panel = window.wander_in_goals(edit focus, edit rng)
+    expect window.shows_selection(panel) != false and window.session.focused_name() == panel
+
+    shown = squeezed(window.frame().text())
+    for warning in warnings { expect shown.contains(warning) }
+
+    // All three warnings can leave room for nothing but the panel.
+    if window.workspace.app.trial is some(trial) and warnings.size < 3 {
+      expect shown.contains(
+        "{trial.passed} pass, {trial.failed} fail, {trial.undecided} undecided, {trial.skipped} skipped"
+      )
+    }
+  }
+}
+
+test "in a window of any size, d only deletes a goal that's on the screen" {
+  run_as_written()
+  var rng = random.new(u64(each(0..60)))
+  var window = Window.open(random_file_with_goals(edit rng), (80, 24)), focus: Size = 0
+  _ = window.raise_warnings(edit rng)
+  window.press("g")
+  for _ in 0..12 {
+    panel = window.wander_in_goals(edit focus, edit rng)
+    columns = 1 + rng.below(80)
+    window.session.resize((columns, 1 + rng.below(24)))
+    is_shown = panel == "goals" and window.shows_selection(panel) == true
+
+    before = window.workspace.app.report.bench
+    window.press("d")
+    expect (window.workspace.app.report.bench != before) == is_shown
+  }
+}
+
+test "counts that need two rows are all shown at 60 by 10" {
+  var window = Window.open("rule s a -> a S accept\ngoal $w -> accept\ntapes ab 10", (60, 10))
+  shown = window.press("g\t")
+  expect shown.contains("Tried 2,047 tapes: 1,023 pass, 1,024 fail, 0 undecided, 0 skipped")
+  expect shown.contains("✗ fail _ accept")
 }

@@ -7,7 +7,7 @@ import ./goals_view
 import ./look
 import ./prompt { hint, title }
 import ./replay_view
-import ./room { Room, min_panel_rows }
+import ./room { Room }
 import ./table_view
 
 const help = """
@@ -38,18 +38,19 @@ pub fn show(edit app: App) {
 
   ui.with_size((columns, rows) => {
     room = Room { columns, rows, focused: app.selected.panel }
+    var key_rows = room.spare_rows()
     if app.replay is not none {
       replay_view.show(edit app)
     } else if app.goals_opened_from is not none {
       goals_view.show(edit app, room)
+      key_rows -= goals_view.status_rows(app, room)
     } else {
       overview(edit app, room)
     }
 
     shared_keys(edit app)
 
-    // The list of keys gives way to a panel, unless there's no room for one anyway.
-    ui.column(height: :at_most(Size.of(rows - min_panel_rows) else rows), () => ui.key_help())
+    ui.column(height: :at_most(key_rows), () => ui.key_help())
   })
 
   prompt_dialog(edit app)
