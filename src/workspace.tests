@@ -11,7 +11,7 @@ import ./notation
 import ./outcome { Outcome }
 import ./plain_replay { Scene, Shown }
 import ./plain_strip { plain_extent }
-import ./student { clear_line, end, home, left, right }
+import ./student { clear_line, end, escape, home, left, right }
 import ./tape { Move }
 
 with Fs, Disk, FileInfo, FileControl = FakeDisk.new()
@@ -183,4 +183,50 @@ test "a reload that changes the examples closes the open one, and undo doesn't r
   expect desk.frame().text().contains("Examples: none yet")
   desk.press("u")
   expect desk.frame().text().contains(" of 1 pass")
+}
+
+const with_goals = "rule s a -> a S accept\nexample a -> accept\ngoal $w -> accept $w\ntapes ab 2\n"
+
+// Returns the screen after a turn of the trial, and a save.
+fn Desk.wait(edit self) -> ignorable Text {
+  @session.advance(1s)
+  @frame().text()
+}
+
+fn Desk.at_goals() -> Desk {
+  var desk = Desk.open(bench_text.parse(with_goals), (80, 24))
+  desk.press("{escape}g")
+  expect desk.wait().contains("Tried 7 tapes: 3 pass, 4 fail")
+  desk
+}
+
+test "a reload or its undo starts the trial afresh only if it changes what's tried" {
+  (file, is_afresh, counts) = each(
+    (with_goals + "rule s b -> b S accept", true, "7 tapes: 6 pass"),
+    (with_goals + "limit 5", true, "7 tapes: 3 pass"),
+    ("goal a -> halt\n" + with_goals, true, "7 tapes: 2 pass"),
+    (with_goals.replace("ab 2", "ab 1"), true, "3 tapes: 1 pass"),
+    (with_goals + "example c -> halt", false, "7 tapes: 3 pass"),
+    (with_goals + "\n", false, "7 tapes: 3 pass"),
+  )
+  var desk = Desk.at_goals()
+  write_file(bench_text.parse(file))
+  for (key, shown) in [("r", counts), ("u", "7 tapes: 3 pass")] {
+    desk.press(key)
+    screen = desk.frame().text()
+    expect screen.contains("Trying: 0 of") == is_afresh and screen.contains("✗") != is_afresh
+    expect desk.wait().contains(shown)
+  }
+}
+
+test "each edit on the goals' screen is saved, even after the empty tape has become an example" {
+  run_as_written()
+  var desk = Desk.at_goals()
+  for keys in ["\t\r{escape}", "t\x7f3\r", "\ta_ -> halt\r", "k", "e _\r", "d", "u"] {
+    before = desk.workspace.app.report.bench
+    desk.press(keys)
+    desk.wait()
+    saved = bench_text.parse(Fs.files["bench.tm"].utf8_lossy())
+    expect saved != before and saved == desk.workspace.app.report.bench
+  }
 }
