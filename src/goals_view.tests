@@ -1,6 +1,8 @@
 import clock { FakeClock }
 import ./bench_text
-import ./student { Student, clear_line, down, end, escape, fates, palindrome, palindrome_goals }
+import ./student {
+  Student, clear_line, down, end, escape, fates, left, palindrome, palindrome_goals,
+}
 
 const sample = palindrome + palindrome_goals + "tapes ab 8\n"
 
@@ -213,4 +215,15 @@ test "after a slow tape, a key is answered before the next tape is begun"
   expect student.press("\t").contains("Trying: 1 of") and student.session.focused_name() == "goals"
   Clock.step = 1000
   expect student.wait().contains("Trying: 2 of")
+}
+
+const balanced: Str = embed "../samples/balanced.tm"
+
+test "the balanced sample passes its examples, and its goals find its bug" {
+  var student = Student.new(balanced)
+  expect student.press("").contains("4 of 4 pass")
+  student.press("g")
+  expect student.wait().contains("Tried 511 tapes: 507 pass, 4 fail")
+  student.press("\t\r{left}e{clear_line}want_b _ -> _ S reject\r{escape}")
+  expect student.wait().contains("Tried 511 tapes: 511 pass")
 }

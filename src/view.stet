@@ -14,7 +14,7 @@ const help = """
   Anywhere    l step limit   u undo   r reload the file   q quit
               Each edit is saved, and every example is run again.
 
-  Overview    Tab next panel   arrows move
+  Overview    Tab next panel   arrows move   g goals
    Table      Enter edit   a add   d delete   s start in this state
               ▸ marks the start state, and unused rules are yellow.
    Examples   Enter open   a add   e edit   d delete
@@ -25,6 +25,14 @@ const help = """
   A run       ← → step   PgUp PgDn leap   Home End   Space play
               < > scroll the tape   e edit the active rule   Esc close
               In the strip, time goes down and the head is red.
+
+  Goals       a add   e edit   d delete   k up   Esc close
+              t tapes: ab 8 tries all of 0 to 8 symbols.
+              The first goal that fits a tape decides it:
+              a^n b^n -> accept   $w -> halt ~w
+              a^n is a, n times. $w is any word, and ~w is
+              that word backwards.
+              Tab, Enter: add and open a counterexample.
   """
 
 // This runs again after every key or timer, so change the state only inside a handler, such as

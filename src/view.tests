@@ -175,3 +175,11 @@ test "the help says that an undecided example may need an unused rule" {
   student.session.resize((each(60, 80), 24))
   expect student.press("?").contains("An undecided example may still need these.")
 }
+
+test "the help explains goals, and fits in 24 rows" {
+  var student = Student.new(increment)
+  student.session.resize((each(60, 80), 24))
+  screen = student.press("g?")
+  expect screen.contains("g goals")
+  for line in help.lines().last_items(7) { expect screen.contains(line.words().list().join(" ")) }
+}
