@@ -7,7 +7,7 @@ import ./notation { Mistake }
 import ./prompt { Prompt, Topic }
 import ./replay { Replay }
 import ./report { Report, Slot }
-import ./trial { Plan, Trial }
+import ./trial { Plan, Trial, is_trial_of }
 
 pub type App {
   // The whole App is copied for each key, and a report can be large.
@@ -23,6 +23,9 @@ pub type App {
   pub rests_until: MonotonicTime? = none,
   pub shows_help: Bool = false,
 }
+  // **Never stale.** The trial is of the machine, the limit, the goals and the tapes as they are
+  // now.
+  claim is_trial_of(@trial, @report.bench)
 
 // Each is named after its control.
 pub type Panel = table | examples | missing | unused | goals | counterexamples
@@ -98,6 +101,7 @@ pub fn App.undo(edit self) {
 
 fn App.retest(edit self, take bench: Bench) {
   claim @report.bench == bench and @past == old @past and @replay_follows(old self)
+  claim if is_trial_of(old @trial, bench) { identical(@trial, old @trial) }
 
   slot = @cursor()
   if bench.examples != @report.bench.examples { @replay = none }

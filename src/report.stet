@@ -28,6 +28,10 @@ pub type Report {
     outcome.is_true_of(@bench.setup(@bench.examples[index]), @bench.step_limit)
   }
 
+  claim every index, outcome in @outcomes {
+    outcome.ending is :undecided or outcome.has_every_rule_of(@bench.setup(@bench.examples[index]))
+  }
+
   // **Missing rules.** These are just the places in the table that are empty.
   claim every slot: Slot {
     @missing.has(slot) == (is_in_table(@bench, slot) and is_empty(@bench.machine, slot))
@@ -123,6 +127,10 @@ fn Report.of_outcomes(take bench: Bench, take outcomes: List<Outcome>) -> Report
   proved require outcomes.size == bench.examples.size
   proved require every index, outcome in outcomes {
     outcome.is_true_of(bench.setup(bench.examples[index]), bench.step_limit)
+  }
+
+  proved require every index, outcome in outcomes {
+    outcome.ending is :undecided or outcome.has_every_rule_of(bench.setup(bench.examples[index]))
   }
 
   claim result.bench == bench
