@@ -38,6 +38,7 @@ None.
 - A pattern may have `~w` before `$w`, or without it. A result's tape is always in parts, so it's `halt 1 0` and not `halt 10`.
 - The goals and then the tapes are saved after the examples. `t` can change the tapes, but only undo or an editor takes the line away.
 - A trial that's left, for the overview or for a run, goes on from where it was. It keeps going behind a prompt or the help. Until it's done, each goal shows the tapes that it has decided so far.
+- A reload that only reorders the rules counts as a change of machine, and starts the trial afresh.
 - A fresh trial selects the first counterexample that it shows. `k` keeps the selection on the goal that it moved.
 - A counterexample is the same as an example if they're written alike. So `1 -> halt 10` is added beside `1 -> halt 10_` or `1 -> halt`.
 - In a short window, the goals' screen shows the counts and the panel that has the focus. The list of keys gives way first, and then the counts, if the warnings leave no other room for the selected row.

@@ -1,6 +1,6 @@
 # Turing Machine Test Bench
 
-Write a Turing machine's table in the terminal, add example tapes, and see which ones pass. Open an example to step through its run either way, beside a picture of the whole run. The bench lists missing and unused rules, and recognizes some runs that will never stop.
+Write a Turing machine's table in the terminal, add example tapes, and see which ones pass. Open an example to step through its run either way, beside a picture of the whole run. The bench lists missing and unused rules, and recognizes some runs that will never stop. Give it goals, and it finds the shortest tapes that your machine gets wrong.
 
     ╭ ✗ fail: 111 -> halt 1000 ────────────────────────────────────────────────────╮
     │ It got stuck after 7 steps: there's no rule for carry reading _.             │
@@ -29,7 +29,7 @@ Write a Turing machine's table in the terminal, add example tapes, and see which
 
 One example fails. Press Tab, Down, Down and Enter to open it, and Left and Right to step. Press `e`, type `1 S halt` and press Enter to write the missing rule. Esc goes back, `?` lists the keys, and `q` quits.
 
-The overview works in a window as small as 60 by 10. A short one shows only the panel that has the focus, and `d` only deletes a row that you can see.
+The overview and the goals work in a window as small as 60 by 10. A short one shows only the panel that has the focus, and `d` only deletes a row that you can see.
 
 Each edit is saved to the file, and `u` undoes it. To start from nothing, name a file that doesn't exist. samples/palindrome.tm has a bug to find, and samples/fates.tm has a busy beaver, a repeat, a march and a counter.
 
@@ -58,6 +58,34 @@ The file is plain text. At a prompt, type the same lines without their first wor
 
 An undecided example may still need a rule that it hasn't used yet. While there is one, any unused rules are listed under "Unused within the limit".
 
+## Goals
+
+A machine can pass every example and still be wrong, as samples/balanced.tm does. Its goals say what it should do, and on which tapes to try it:
+
+    goal a^n b^n -> accept
+    goal $w -> reject
+    tapes ab 8
+
+Open a copy and press `g`. Four of the 511 tapes fail. Tab and Enter add the shortest as an example, and open it. Press Left and `e`, change the rule's `accept` to `reject`, and press Enter and Esc. Now they all pass.
+
+In Goals, `a` adds a goal, `e` edits it, `d` deletes it and `k` moves it up. In either panel, `t` sets the tapes, `l` sets the step limit and Esc goes back.
+
+A goal is `PATTERN -> RESULT`. A pattern is parts, with spaces between them:
+
+| Part | Fits |
+|-|-|
+| `a` | that symbol |
+| `a^n` | that symbol n times, from zero up |
+| `$w` | any word, even an empty one |
+| `~w` | that word backwards |
+
+- A goal may have four different letters, from a to z. Each has one value throughout its goal, and is either a count or a word. A pattern has no blank, except that `_` alone is the empty tape.
+- The result is as in an example, but any final tape is written in parts, as in `$w 0 1^n -> halt $w 1 0^n`. It may have blanks, and only the pattern's letters.
+- The first goal that fits the whole tape decides it. If it fits several ways, the first part is as short as possible, then the second, and so on. A tape that fits no goal is skipped.
+- `tapes ab 8` is every tape of 0 to 8 of those symbols: shortest first, and then in dictionary order by the symbols as given. The length can be up to 20, and there can be up to 100,000 tapes.
+
+Tapes are only tried while that screen is showing, and the keys work meanwhile. Counterexamples lists the first 100 tapes that fail, and then the first 100 that are undecided. Changing the machine, the limit, the goals or the tapes starts the trial afresh. The table, the missing and unused rules and the count of passing examples go by the examples alone.
+
 ## What's proved
 
 These hold for every machine and tape, against the definition of a Turing machine in src/setup.stet:
@@ -69,6 +97,14 @@ These hold for every machine and tape, against the definition of a Turing machin
 - An example passes exactly when its run ends as expected. An undecided run neither passes nor fails, and a stuck one always fails.
 - The missing rules are exactly the empty places in the table, each listed once, with the most needed first. "Needed by N examples" counts exactly those that get stuck there within the limit, and such a place is always on the list.
 - The unused rules are exactly those that no example applied in the steps that it ran, each listed once. When the list's title is "Unused rules", no example would apply one however long it ran.
+
+Of a trial:
+
+- The tapes are all those of the given symbols up to the length, each once and in the order above. That takes the symbols to be different. Refusing a repeated one is only tested.
+- Each tape so far is counted exactly once, under its verdict and under the first goal that fits it, or else as skipped. Whether a goal fits, and what it then expects, is only tested.
+- A tape's verdict comes from the same run and the same judgment as an example's.
+- The list has just the first 100 failing tapes so far, and then the first 100 undecided ones.
+- The trial is always of the present machine, limit, goals and tapes.
 
 And of editing, from the point where a key or a typed line has been understood:
 
@@ -85,5 +121,7 @@ The proofs stop at the values that are handed to the screen. They cover calls th
 - The table, the lists, the explanations and the number of examples that pass, on fixed screens.
 - Small windows. On random benches, sizes, keys and warnings: from 60 by 10 up, the selected row and every warning are shown, and at any size `d` only deletes what's on the screen.
 - When the title is "Unused within the limit", and the width of the table's highlight.
-- Reading rules and examples, which key does what, and editing examples, the start state and the step limit.
+- Which tapes a goal fits, and what it expects of them, against a plain search on random goals. Whole trials of random machines are compared with the same tapes written out as examples.
+- The goals' screen: its words, counts and columns, the selection, opening a counterexample, and that nothing else starts a trial afresh. Tests check that a trial stops for the keys, but how long a key waits was only measured by hand.
+- Reading rules, examples, goals and tapes, which key does what, and editing examples, goals, tapes, the start state and the step limit.
 - Saving: a full or failing disk, a power cut, a file that can't be read, and one that was changed elsewhere. Random orders of edits, undos, reloads and disk faults check that work ends up saved or printed. The compiler lets only src/bench_file.stet, of the program's modules, use files.

@@ -5,7 +5,7 @@ import ./run { Run }
 import ./setup { Setup, stays_stopped }
 import ./tape { Tape }
 
-// Every example is run again after each edit, while the screen waits.
+// Every example is run again after each edit of the machine, while the screen waits.
 pub const max_step_limit = 1_000_000
 
 pub type StepLimit = Int where 1 <= it <= max_step_limit

@@ -80,6 +80,7 @@ pub proof fn shorter_comes_first(tapes: TapeSet, one: [Symbol], other: [Symbol])
 
   claim tapes.number_of(one) < tapes.number_of(other)
 
+  // The count of the tapes that are no longer than `one` lies between the two numbers.
   short_tapes_are_counted(tapes, one, one.size)
   short_tapes_are_counted(tapes, other, one.size)
 }
