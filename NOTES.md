@@ -1,7 +1,7 @@
 # Notes
 
 ## Open questions
-None.
+- The ticket for comments doesn't say what a save does with them. Dropping them would break rule 7, so a save keeps them. Are the places that it gives them, below, the ones that you want?
 
 ## Rules that must always hold
 1. My machine does exactly what my table says, one rule for each step.
@@ -17,6 +17,8 @@ None.
 11. "Tried" means that every tape was counted exactly once, and the first failure listed is the first there is.
 12. A tape gets the same verdict in the trial as it would as an example.
 13. I never see a count or a counterexample left over from an earlier machine, limit, goal or set of tapes.
+14. A comment never changes what my machine does, or any verdict, count or list.
+15. Every file that opened before there were comments still opens, and means the same.
 
 ## Other rules that a user would notice
 - A machine that stops, or is shown to be endless, on the last step that the limit allows isn't undecided.
@@ -31,13 +33,17 @@ None.
 - A tape that's been scrolled follows the head again after a step or an edit. While the head is out of view, it isn't marked.
 - A rule that an undecided example would only apply after the step limit is listed as unused, and is yellow in the table. So while any example is undecided, a list that isn't empty is titled "Unused within the limit", and the help says why.
 - The strip leaves out steps and cells when a run has more than it has room for. If the head's cell is left out, the head takes the place of the nearest one on its left. The stacked tapes leave out no steps.
-- A save writes the whole file in the standard layout. The file has no comments, and an unknown line, or a second `start`, `limit`, `tapes` or rule for one place, is refused. With no `start`, the first rule's state is the start.
-- If the file was changed elsewhere, edits aren't saved, and the screen says so. `r` loads that version, and `u` after it puts the student's own back.
-- Work that's still unsaved at the end is printed, and the exit code is 1. That includes unsaved edits that a reload replaced, unless undo brought them back. The screen warns of those until then.
+- A save writes the whole file in the standard layout. An unknown line, or a second `start`, `limit`, `tapes` or rule for one place, is refused. With no `start`, the first rule's state is the start.
+- Comments count in a bad line's number, and the message for an unknown line says that a comment begins with `#`. A file with nothing but comments opens as a new bench.
+- A save keeps every comment as it was written, though not the empty lines around it. The file's opening block of comments stays at the top, and those that end it stay at the end. Any other goes with the line below it, or with the line just above it if an empty line follows. If that line is deleted, the comment stays where it was.
+- Only an editor adds, changes or removes a comment. A save takes the comments that the file has at that moment, with no need for `r`, and undo leaves them alone. If the file is gone, it takes those that were last seen.
+- If the file was changed elsewhere, in more than its comments and layout, edits aren't saved, and the screen says so. `r` loads that version, and `u` after it puts the student's own back.
+- Work that's still unsaved at the end is printed with the file's comments, and the exit code is 1. That includes unsaved edits that a reload replaced, unless undo brought them back. The screen warns of those until then.
 - Undo lasts until the program ends.
 - A pattern may have `~w` before `$w`, or without it. A result's tape is always in parts, so it's `halt 1 0` and not `halt 10`.
 - The goals and then the tapes are saved after the examples. `t` can change the tapes, but only undo or an editor takes the line away.
 - A trial that's left, for the overview or for a run, goes on from where it was. It keeps going behind a prompt or the help. Until it's done, each goal shows the tapes that it has decided so far.
+- A key waits for the trial for at most a quarter of a second beyond one tape's run. That doesn't count the key's own work, such as opening a run.
 - A reload that only reorders the rules counts as a change of machine, and starts the trial afresh.
 - A fresh trial selects the first counterexample that it shows. `k` keeps the selection on the goal that it moved.
 - A counterexample is the same as an example if they're written alike. So `1 -> halt 10` is added beside `1 -> halt 10_` or `1 -> halt`.
