@@ -6,6 +6,11 @@ import ./outcome { StepLimit }
 
 pub data BadLine { number: Int, message: Text }
 
+const indent = ascii_set(" \t")
+
+// Only a whole line can be a comment, since `#` is also a symbol.
+pub fn is_comment(line: Str) -> Bool { line.get(line.skip(0, indent)) is some('#') }
+
 pub fn format(bench: Bench) -> Text {
   var text = "start {bench.machine.start}\nlimit {bench.step_limit}\n\n"
   for rule in bench.machine.rules { text.add("rule {notation.rule_text(rule)}\n") }
@@ -39,6 +44,9 @@ type Draft { bench: Bench, start: State? = none, limit: StepLimit? = none }
 
 // A line that would replace an earlier one is refused, because the next save would drop that one.
 fn Draft.add_line(edit self, line: Str) {
+  claim if is_comment(line) { succeeds and identical(self, old self) }
+
+  if is_comment(line) { return }
   words = line.words().list()
   if words.is_empty() { return }
   rest = words[1..].join(" ")
@@ -60,7 +68,8 @@ fn Draft.add_line(edit self, line: Str) {
       message: "There's already a {words[0]} line.",
     }
     else => fail Mistake {
-      message: "Expected start STATE, limit STEPS, a rule, an example, a goal or tapes.",
+      message: "Expected start STATE, limit STEPS, a rule, an example, a goal or tapes. "
+        + "A comment begins with #.",
     }
   }
 }

@@ -51,3 +51,26 @@ test "goals read back in their order, with or without tapes" (seed: u64, has_tap
   if has_tapes { bench.tapes = notation.parse_tape_set("-> 3") }
   expect parse(format(bench)) == bench
 }
+
+test "a comment may be anywhere and hold anything, and the bench is the same" (text: Text) {
+  for (_, bytes) in samples {
+    sample = bytes.utf8_lossy()
+    lines = sample.lines()
+    for at in 0..=lines.size {
+      for start in ["#", " \t# ", "#rule ", "# limit 1"] {
+        comment = start + text.replace("\n", "")
+        commented = [lines[..at].join("\n"), comment, lines[at..].join("\n")].join("\n")
+        expect parse(commented) == parse(sample)
+      }
+    }
+  }
+}
+
+test "a comment may follow a byte order mark, and end with CR LF" {
+  expect parse("\u{feff}# Ada\r\nlimit 5\r\n#\r\n") == parse("limit 5")
+}
+
+test "# is still a symbol, and a state's name" {
+  text = "start #\nlimit 10000\n\nrule # # -> # R #a\n\nexample # -> halt #\n"
+  expect format(parse(text)) == text
+}

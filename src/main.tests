@@ -68,6 +68,20 @@ test "a file with a bad goal or bad tapes is refused and left alone" {
   expect Log.lines.any(line => line.contains("turing: line {text.lines().size}: "))
 }
 
+test "comments count as lines, and only a whole line that begins with # is one" {
+  run_as_written()
+  (text, reason) = each(
+    ("# one\n\n# three\nlimit 0", "line 4: The step limit"),
+    ("rule a 1 -> 1 R a # go on", "line 1: Write STATE READ"),
+    ("// note", "line 1: Expected start"),
+    ("// note", "A comment begins with #."),
+    ("\x0c# after a form feed", "line 1: Expected start"),
+  )
+  Fs.files["bench.tm"] = copy text.bytes
+  expect main() == 1 and Fs.files["bench.tm"] == text
+  expect Log.lines.any(line => line.contains(reason))
+}
+
 const first_rule = "\r1 R halt\r"
 const first_file = "start start\nlimit 10000\n\nrule start _ -> 1 R halt\n\n"
 

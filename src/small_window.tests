@@ -147,7 +147,8 @@ fn Window.raise_warnings(edit self, edit rng: random.Rng) -> List<Text> {
     write_file("shopping list")
     @press("r")
     warnings.push(
-      "Not loaded: line 1: Expected start STATE, limit STEPS, a rule, an example, a goal or tapes."
+      "Not loaded: line 1: Expected start STATE, limit STEPS, a rule, an example, a goal or tapes. "
+        + "A comment begins with #."
     )
   }
 

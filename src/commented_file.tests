@@ -1,0 +1,117 @@
+// A student whose file has comments works at the bench, with an editor beside it.
+import system { FakeDisk }
+import extra/term_ui as ui
+import ./bench { Bench }
+import ./student { increment }
+import ./workspace { Workspace }
+
+with Fs, Disk, FileInfo, FileControl = FakeDisk.new()
+
+const balanced: Str = embed "../samples/balanced.tm"
+
+type Desk { workspace: Workspace, session: ui.Session }
+
+fn write_file(text: Str) { Fs.files["bench.tm"] = copy text.bytes }
+
+fn read_file() -> Text { Fs.files["bench.tm"].utf8_lossy() }
+
+fn Desk.open(file: Str) -> Desk {
+  write_file(file)
+  Desk { workspace: Workspace.open("bench.tm"), session: ui.Session.new((80, 24)) }
+}
+
+fn Desk.bench(self) -> Bench { @workspace.app.report.bench }
+
+// Each run of spaces is cut down to one.
+fn Desk.screen(edit self) -> ignorable Text {
+  frame = @session.render((edit provider) => with ui.View = edit provider { @workspace.show() })
+  frame.text().words().list().join(" ")
+}
+
+// Returns the screen after these keys, a turn of any trial, and a save.
+fn Desk.press(edit self, keys: Str) -> ignorable Text {
+  @screen()
+  @session.send_keys(keys, uses_alt: false)
+  @screen()
+  @session.advance(1s)
+  @screen()
+}
+
+const exercise = """
+  # Exercise 3: add one
+  start right
+  limit 10000
+
+  rule right 0 -> 0 R right
+  rule right 1 -> 1 R right
+  rule right _ -> _ L carry
+  \t#carry walks left
+  rule carry 0 -> 1 S halt
+  rule carry 1 -> 0 L carry
+
+  example 0 -> halt 1
+  # 繰り上がり → carry
+  example 1011 -> halt 1100
+  example 111 -> halt 1000
+  #
+  """
+
+test "comments don't show, and opening the file leaves it as it was" {
+  var sample = Desk.open(increment), desk = Desk.open(exercise)
+  screen = desk.press("")
+  expect screen == sample.screen() and read_file() == exercise
+  expect screen.contains("2 of 3 pass") and screen.contains("carry _ needed by 1 example")
+}
+
+test "a rule can be switched off, and on again" {
+  var desk = Desk.open(increment.replace("rule carry 0", "# rule carry 0"))
+  expect desk.screen().contains("0 of 3 pass")
+  (_, some(rest)) = desk.screen().cut_text("carry 0 needed by 2 examples") else panic("not listed")
+  expect rest.contains("carry _ needed by 1 example")
+  write_file(increment)
+  expect desk.press("r").contains("2 of 3 pass")
+}
+
+test "settings and rules in comments have no effect" {
+  var desk = Desk.open("""
+    # start b
+    # limit 1
+    #rule b 1 -> 1 S reject
+    rule a 1 -> 1 R a
+    # rule a 1 -> 0 S reject
+    rule a _ -> _ S accept
+    example 11 -> accept
+    """)
+  expect desk.bench().machine.start == "a" and desk.workspace.app.report.states == ["a"]
+  expect desk.bench().step_limit == 10_000 and desk.screen().contains("✓ pass 11 accept accept 3 ")
+}
+
+test "a file with nothing but comments opens as a new bench" {
+  expect Desk.open("# To do\n# example 1 -> halt\n").bench() == Bench.new()
+}
+
+test "# is a symbol inside a line, and at a prompt" {
+  var desk = Desk.open("""
+    rule s # -> # R s
+    rule s _ -> # S halt
+    example # -> halt ##
+    goal #^n -> halt #^n #
+    tapes # 3
+    """)
+  expect desk.screen().contains("✓ pass # halt ## halt ## 2 ")
+  expect desk.press("\ta## -> halt #\r").contains("✗ fail ## halt # halt ### 3 ")
+  expect desk.press("g").contains("Tried 4 tapes: 4 pass, 0 fail, 0 undecided, 0 skipped")
+  desk = Desk.open(read_file())
+  expect desk.screen().contains("✗ fail ## halt # halt ### 3 ")
+}
+
+test "reloading a new comment changes nothing, and doesn't start the trial afresh" {
+  var desk = Desk.open(balanced)
+  expect desk.press("g").contains("Tried 511 tapes: 507 pass, 4 fail, 0 undecided, 0 skipped")
+  before = desk.press("\t{student.down}")
+  selected = desk.workspace.app.selected
+  write_file(balanced + "# tapes ab 2\n")
+  desk.session.send_keys("r")
+  expect desk.screen() == before and desk.workspace.app.selected == selected
+  expect selected.counterexample == 1 and desk.workspace.app.past.is_empty()
+}
