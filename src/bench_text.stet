@@ -6,6 +6,8 @@ import ./outcome { StepLimit }
 
 pub data BadLine { number: Int, message: Text }
 
+pub fn lines(text: Str) -> List<Str> { text.trim_prefix("\u{feff}").lines() }
+
 const indent = ascii_set(" \t")
 
 // Only a whole line can be a comment, since `#` is also a symbol.
@@ -25,7 +27,7 @@ pub fn format(bench: Bench) -> Text {
 // With no `start` line, the machine starts in the state of the first rule.
 pub fn parse(text: Str) -> Bench {
   var draft = Draft { bench: Bench.new() }
-  for index, line in text.trim_prefix("\u{feff}").lines() {
+  for index, line in lines(text) {
     draft.add_line(line) catch mistake {
       fail BadLine { number: index + 1, message: mistake.message }
     }
