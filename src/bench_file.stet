@@ -3,6 +3,7 @@
 import io
 import ./bench { Bench }
 import ./bench_text { BadLine }
+import ./comments { Comments }
 
 // The screen is frozen while a save waits for its turn.
 const save_wait = 2s
@@ -15,6 +16,9 @@ pub type BenchFile {
   pub readonly saved: Bench,
   // A save can fail after it has replaced the file, so the file may hold one of these instead.
   in_doubt: List<Bench> = [],
+  // These are kept as an editor last left them, so that undoing a deletion puts the line back
+  // beside its comment.
+  comments: Frozen<Comments>,
 }
 
 // A missing file counts as a new bench, and isn't created until there's something to save.
@@ -28,26 +32,35 @@ pub fn BenchFile.open(take path: Path) -> BenchFile {
     fail FileProblem { message: "line {bad.number}: {bad.message}" }
   }
 
-  BenchFile { path, saved }
+  BenchFile { path, saved, comments: Frozen.of(Comments.of(text)) }
 }
 
 pub fn BenchFile.reload(edit self) { self = BenchFile.open(@path) }
 
 pub fn BenchFile.is_saved(self, bench: Bench) -> Bool { bench == @saved and @in_doubt.is_empty() }
 
-// Refuses to replace anything that this program hasn't seen.
+pub fn BenchFile.text_for(self, bench: Bench) -> Text {
+  @comments.added_to(bench_text.format(bench))
+}
+
+// Refuses to replace a bench that this program hasn't seen, and keeps the file's comments.
 pub fn BenchFile.save(edit self, bench: Bench) {
   claim @saved == if succeeds { bench } else { old @saved }
   claim if succeeds { @is_saved(bench) }
 
   if @is_saved(bench) { return }
   known = @in_doubt + [@saved, bench]
-  io.update(@path, wait: save_wait, contents => {
-    if contents is some(bytes) and not holds_one_of(bytes, known) {
-      fail FileProblem { message: "the file was changed elsewhere" }
+  path = copy @path
+  io.update(path, wait: save_wait, contents => {
+    if contents is some(bytes) and bytes != @text_for(@saved) {
+      if bytes.utf8() is some(text) and holds_one_of(text, known) {
+        @comments = Frozen.of(Comments.of(text))
+      } else {
+        fail FileProblem { message: "the file was changed elsewhere" }
+      }
     }
 
-    bench_text.format(bench).into_bytes()
+    @text_for(bench).into_bytes()
   }) catch io.Error(e) {
     if may_hold(@path, bench) { @in_doubt.push_unique(bench) }
     fail FileProblem { message: "{e.unquoted()}" }
@@ -57,8 +70,7 @@ pub fn BenchFile.save(edit self, bench: Bench) {
   @in_doubt.clear()
 }
 
-fn holds_one_of(bytes: [u8], benches: [Bench]) -> Bool {
-  text = bytes.utf8() else return false
+fn holds_one_of(text: Str, benches: [Bench]) -> Bool {
   benches.has(bench_text.parse(text)) catch BadLine(_) { false }
 }
 

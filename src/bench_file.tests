@@ -110,3 +110,39 @@ test "undoing an edit that never reached the file leaves nothing to save" {
   expect file.save(limited_to(2)) fails FileProblem { .. }
   expect file.is_saved(Bench.new())
 }
+
+test "a file that has gone is written again with the comments that were last seen" {
+  Fs.files["a.tm"] = copy "# Ada".bytes
+  var file = BenchFile.open("a.tm")
+  Fs.files["a.tm"] = copy "# Ada Lovelace".bytes
+  file.save(limited_to(1))
+  io.remove("a.tm")
+  file.save(limited_to(2))
+  expect Fs.files["a.tm"] == "# Ada Lovelace\nstart start\nlimit 2\n\n\n"
+}
+
+test "comments survive a failing disk and a power cut" {
+  var file = BenchFile.open("a.tm")
+  io.save("a.tm", "# Ada\nstart start\n# short\nlimit 10000")
+  simulate(() => {
+    for steps in 1..=2 {
+      file.save(limited_to(u8(steps))) catch FileProblem(_) {}
+    }
+  })
+
+  Disk.restart(Sim.below(9))
+  expect io.read_text("a.tm").starts_with("# Ada\nstart start\n# short\nlimit ")
+}
+
+test "a comment that's added while a save is under way is kept" {
+  file = BenchFile.open("a.tm")
+  (is_saved, _) = simulate(
+    only: [],
+    () => tasks.all(
+      () => try_save(file, limited_to(1)),
+      () => io.update("a.tm", had => concat(["# Ada\n", had else []])),
+    ),
+  )
+
+  expect is_saved and Fs.files["a.tm"] == "# Ada\nstart start\nlimit 1\n\n\n"
+}

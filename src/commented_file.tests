@@ -2,7 +2,7 @@
 import system { FakeDisk }
 import extra/term_ui as ui
 import ./bench { Bench }
-import ./student { increment }
+import ./student { clear_line, down, increment }
 import ./workspace { Workspace }
 
 with Fs, Disk, FileInfo, FileControl = FakeDisk.new()
@@ -108,10 +108,57 @@ test "# is a symbol inside a line, and at a prompt" {
 test "reloading a new comment changes nothing, and doesn't start the trial afresh" {
   var desk = Desk.open(balanced)
   expect desk.press("g").contains("Tried 511 tapes: 507 pass, 4 fail, 0 undecided, 0 skipped")
-  before = desk.press("\t{student.down}")
+  before = desk.press("\t{down}")
   selected = desk.workspace.app.selected
   write_file(balanced + "# tapes ab 2\n")
   desk.session.send_keys("r")
   expect desk.screen() == before and desk.workspace.app.selected == selected
   expect selected.counterexample == 1 and desk.workspace.app.past.is_empty()
+}
+
+test "an edit changes just its own line of the file, and undo puts that back" {
+  (keys, line, edited) = each(
+    ("l{clear_line}50\r", "limit 10000", "limit 50"),
+    ("{down}s", "start right", "start carry"),
+    ("{down}d", "rule carry 0 -> 1 S halt\n", ""),
+    ("{down}\r2\r", "1 S halt", "1 S halt2"),
+    ("acarry _ -> 1 S halt\r", "0 L carry\n", "0 L carry\nrule carry _ -> 1 S halt\n"),
+    ("\t{down}d", "example 1011 -> halt 1100\n", ""),
+    ("\t{down}e{clear_line}# -> accept\r", "1011 -> halt 1100", "# -> accept"),
+    ("ga$w -> halt\r", "halt 1000\n", "halt 1000\n\ngoal $w -> halt\n"),
+  )
+  var desk = Desk.open(exercise)
+  desk.press(keys)
+  expect read_file() == exercise.replace(line, edited) + "\n"
+  desk.press("u")
+  expect read_file() == exercise + "\n"
+}
+
+test "a goal takes its comment with it when it moves up" {
+  (first, second) = ("# these\ngoal a^n b^n -> accept\n", "# no others\ngoal $w -> reject\n")
+  goals = "goal a^n b^n -> accept\ngoal $w -> reject\n"
+  var desk = Desk.open(balanced.replace(goals, first + second))
+  desk.press("g{down}k")
+  expect read_file() == balanced.replace(goals, second + first)
+}
+
+test "a save and an undo keep the comments as an editor left them, with or without a reload" {
+  heading = each("# Ada\n# Exercise 3\n", "# Exercise 4\n", "")
+  var desk = Desk.open("# Exercise 3\n" + increment)
+  desk.press("l{clear_line}50\r")
+  write_file(heading + increment.replace("10000", "50"))
+  expect not desk.press(each("", "r") + "l{clear_line}60\r").contains("Not saved")
+  expect read_file() == heading + increment.replace("10000", "60")
+  desk.press("uu")
+  expect read_file() == heading + increment
+}
+
+test "a rule that was switched off elsewhere isn't switched on by a save, but is by undo" {
+  rule = "rule carry 0 -> 1 S halt\n"
+  var desk = Desk.open(increment)
+  write_file(increment.replace(rule, "# " + rule))
+  expect desk.press("l{clear_line}50\r").contains("Not saved: the file was changed elsewhere")
+  expect read_file() == increment.replace(rule, "# " + rule)
+  desk.press("ruu")
+  expect read_file() == increment.replace(rule, "{rule}# {rule}")
 }
