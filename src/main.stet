@@ -7,8 +7,6 @@ import screen_io { ScreenIo }
 import system
 import terminal
 import extra/term_ui as ui
-import ./bench { Bench }
-import ./bench_text
 import ./workspace { Workspace }
 
 // Tests a Turing machine on example tapes. Both are kept in FILE, which needn't exist yet.
@@ -41,16 +39,24 @@ fn save_or_print(edit workspace: Workspace) -> Bool {
   // The save comes first, since printing can end the program if the terminal has gone.
   var is_saved = true
   workspace.save() catch e {
-    print_unsaved(workspace.app.report.bench, e.message)
+    print_unsaved(workspace.text_for(workspace.app.report.bench), e.message)
     is_saved = false
   }
 
-  for bench in workspace.set_aside { print_unsaved(bench.value, "a reload replaced it") }
+  for bench in workspace.set_aside {
+    print_unsaved(workspace.text_for(bench.value), "a reload replaced it")
+  }
+
   is_saved and workspace.set_aside.is_empty()
 }
 
-fn print_unsaved(bench: Bench, reason: Str) {
-  Console.print(bench_text.format(bench))
+fn print_unsaved(file: Str, reason: Str) {
+  // A comment may hold anything, even an escape that would clear the work off the screen.
+  shown = file.char_list().map(char => {
+    if char.is_unsafe_to_print() and char is not '\n' | '\t' { '\u{fffd}' } else { char }
+  })
+
+  Console.print(Text.from_chars(shown))
   io.print_error("turing: your bench is printed above, since it wasn't saved: {reason}")
 }
 

@@ -4,6 +4,7 @@ import sockets { FakeSignals }
 import system { FakeDisk, FakeEnv, FakeLog, FakeStdin, FakeStdout }
 import tasks
 import unix { FakeTerminal }
+import ./bench_text
 
 with Env = FakeEnv { vars: Map(), arguments: ["bench.tm"] },
   Fs, Disk, FileInfo, FileControl = FakeDisk.new(),
@@ -122,6 +123,21 @@ test "work that can't be saved is printed at the end" {
   expect main() == 1 and Stdout.out.contains("Not saved") and Stdout.out.contains(first_file)
 }
 
+test "unsaved work is printed with the comments, which can't control the terminal" {
+  run_as_written()
+  Fs.files["bench.tm"] = copy "\t# Zoë → 繰り\x1b[2J".bytes
+  Fs.free_bytes = 0
+  Stdin.after(1s, first_rule)
+  Stdin.after(2s, each("q", "rq"))
+  expect main() == 1 and Stdout.out.contains("\t# Zoë → 繰り\u{fffd}[2J\n" + first_file)
+}
+
+test "a comment that's added during a sitting is still there after the last edit" {
+  Stdin.after(3s, first_rule + "q")
+  expect main_with(() => Fs.files["bench.tm"] = copy "# Ada".bytes) == 0
+  expect saved() == "# Ada\n" + first_file
+}
+
 test "after a change elsewhere, r takes that version, and then u takes the student's own" {
   (keys, code, kept) = each(("q", 1, "limit 7"), ("rq", 1, "limit 7"), ("ruq", 0, first_file))
   Stdin.after(3s, first_rule)
@@ -168,10 +184,19 @@ test "a reload leaves nothing to print if the work had been saved" {
   expect saved() == "limit 7" and not Stdout.out.contains("unsaved")
 }
 
-type Event = add | undo | reload | wait | add_elsewhere | fill_disk | break_syncs | mend_disk
+type Event =
+  | add
+  | undo
+  | reload
+  | wait
+  | add_elsewhere
+  | comment
+  | fill_disk
+  | break_syncs
+  | mend_disk
 
-// A student at work. `owed` has the line of each example that she, or somebody with an editor, has
-// added, and that she hasn't taken off the screen with undo.
+// A student at work. `owed` has the line of each example or comment that she, or somebody with an
+// editor, has added, and that she hasn't taken off the screen with undo.
 type Sitting { workspace: Workspace, session: ui.Session, owed: List<Text> = [] }
 
 fn Sitting.open() -> Sitting {
@@ -214,6 +239,10 @@ fn Sitting.go_through(edit self, event: Event, number: Int) {
     :add_elsewhere => {
       Fs.files["bench.tm"] = concat([saved(), "example {example}\n"])
       @owed.push("example {example}\n")
+    }
+    :comment => {
+      Fs.files["bench.tm"] = concat([saved(), "# note {number}\n"])
+      @owed.push("# note {number}\n")
     }
     :fill_disk => Fs.free_bytes = 0
     :break_syncs => Fs.syncs_before_failure = 1  // The next save fails when it's nearly done.

@@ -32,6 +32,8 @@ pub fn Workspace.open(take path: Path) -> Workspace {
 
 pub fn Workspace.save(edit self) { @file.save(@app.report.bench) }
 
+pub fn Workspace.text_for(self, bench: Bench) -> Text { @file.text_for(bench) }
+
 pub fn Workspace.show(edit self) {
   ui.with_size((columns, rows) => {
     view.show(edit @app)
