@@ -128,10 +128,22 @@ fn work_during_a_long_trial() {
   ])
 }
 
+// One comment is a million symbols long, and each of 20,000 examples has its own.
+fn keep_many_comments() {
+  var file = "#{"#".repeat(1_000_000)}\nstart a\nlimit 10000\n\nrule a 1 -> 1 S halt\n\n"
+  for number in 0..20_000 { file.add("# case {number}\nexample 1 -> halt\n") }
+  io.save("bench.tm", file)
+  session([("", "Table"), ("l\x155\r", "limit 5")])
+  if io.read_text("bench.tm") != file.replace("limit 10000", "limit 5") {
+    panic("the save changed more than the limit")
+  }
+}
+
 fn main() {
   write_a_machine_and_come_back()
   take_a_million_steps()
   delete_in_a_short_window()
   try_many_tapes()
   work_during_a_long_trial()
+  keep_many_comments()
 }
