@@ -58,6 +58,20 @@ The file is plain text. At a prompt, type the same lines without their first wor
 
 An undecided example may still need a rule that it hasn't used yet. While there is one, any unused rules are listed under "Unused within the limit".
 
+## Comments
+
+A line that begins with `#`, after any spaces or tabs, is a comment. Write one in your editor, anywhere in the file, for your name, for a note or to switch a line off. Then press `r` if the bench is open.
+
+    # Ada, exercise 3: add one
+    start carry
+    # carry walks left
+    rule carry 1 -> 0 L carry
+    # rule carry _ -> 1 S halt
+
+Only a whole line can be a comment. Anywhere else, and at a prompt, `#` is an ordinary symbol. Comments have no effect, and the screens don't show them.
+
+A save lays the file out afresh, and keeps every comment: at the top, at the end or beside its line. Deleting that line leaves the comment, and undo never changes one.
+
 ## Goals
 
 A machine can pass every example and still be wrong, as samples/balanced.tm does. Its goals say what it should do, and on which tapes to try it:
@@ -112,6 +126,8 @@ And of editing, from the point where a key or a typed line has been understood:
 - Undo brings back the bench as it was before the last change.
 - After an edit, an undo or a reload, an open example is a run of the new table, at the same step, or at its last if the run is now shorter. It closes if the examples changed.
 
+In reading a file, a line that's taken for a comment is never refused, and adds nothing to the bench. Which lines those are is only tested.
+
 The proofs stop at the values that are handed to the screen. They cover calls that return, and any index or sum that isn't proved safe is checked at run time.
 
 ## What's only tested
@@ -124,4 +140,5 @@ The proofs stop at the values that are handed to the screen. They cover calls th
 - Which tapes a goal fits, and what it expects of them, against a plain search on random goals. Whole trials of random machines are compared with the same tapes written out as examples.
 - The goals' screen: its words, counts and columns, the selection, opening a counterexample, and that nothing else starts a trial afresh. Tests check that a trial stops for the keys, but how long a key waits was only measured by hand.
 - Reading rules, examples, goals and tapes, which key does what, and editing examples, goals, tapes, the start state and the step limit.
+- That a save keeps each comment once and adds nothing else, on random files and edits, and where it puts them. That comments change nothing on the screens is checked on fixed files.
 - Saving: a full or failing disk, a power cut, a file that can't be read, and one that was changed elsewhere. Random orders of edits, undos, reloads and disk faults check that work ends up saved or printed. The compiler lets only src/bench_file.stet, of the program's modules, use files.
