@@ -107,26 +107,30 @@ These hold for every machine and tape, against the definition of a Turing machin
 - Each step does what the table says. However a run is wound forward and back, it has exactly the tape, head and state that belong to that step.
 - A machine that's called endless never stops. A repeat is exact, and a march applies the same rules and moves the head by the same distance in every lap, forever.
 - A machine that repeats exactly, or finishes a lap of a march, within the step limit is called endless, in less than twice the steps that it needed. A lap of a march ends in the state that it began in, with the same tape around the head: all of it ahead, and as far behind as the lap went.
-- A run that's called stopped or stuck really ends there. One that's called undecided has taken every step that the limit allows, and could take another. Working out which never goes on forever.
+- A run that's called stopped or stuck really ends there. One that's called undecided has taken every step that the limit allows, and could take another. Judging a run never takes forever.
 - An example passes exactly when its run ends as expected. An undecided run neither passes nor fails, and a stuck one always fails.
 - The missing rules are exactly the empty places in the table, each listed once, with the most needed first. "Needed by N examples" counts exactly those that get stuck there within the limit, and such a place is always on the list.
 - The unused rules are exactly those that no example applied in the steps that it ran, each listed once. When the list's title is "Unused rules", no example would apply one however long it ran.
 
 Of a trial:
 
-- The tapes are all those of the given symbols up to the length, each once and in the order above. That takes the symbols to be different. Refusing a repeated one is only tested.
-- Each tape so far is counted exactly once, under its verdict and under the first goal that fits it, or else as skipped. Whether a goal fits, and what it then expects, is only tested.
-- A tape's verdict comes from the same run and the same judgment as an example's.
+- The tapes are all those of the given symbols up to the length, each once and in the order above. The proof assumes that no symbol is given twice. Refusing a repeated one is only tested.
+- Each tape so far is counted exactly once, under its verdict and under the first goal that fits it, or else as skipped.
+- The goal turns the tape into an example, which is run and judged like any other.
 - The list has just the first 100 failing tapes so far, and then the first 100 undecided ones.
 - The trial is always of the present machine, limit, goals and tapes.
 
-And of editing, from the point where a key or a typed line has been understood:
+The goal's own part is only tested: whether it fits a tape, what it expects, and that its example has that very tape.
+
+Of editing, once a key or a typed line has been understood:
 
 - Writing, moving or deleting a rule adds and removes no other rule. It's refused exactly when it would land on another rule's place.
 - Undo brings back the bench as it was before the last change.
 - After an edit, an undo or a reload, an open example is a run of the new table, at the same step, or at its last if the run is now shorter. It closes if the examples changed.
 
-In reading a file, a line that's taken for a comment is never refused, and adds nothing to the bench. Which lines those are is only tested.
+The last two are proved of undo, and of the code that records a change. That every edit and reload goes through that code is only tested.
+
+Of comments: in a file that's UTF-8 text, a comment is never refused, and adds nothing to the bench. Any other file is refused, even if the bad character is in a comment. Telling which lines are comments, and keeping them in a save, are only tested.
 
 The proofs stop at the values that are handed to the screen. They cover calls that return, and any index or sum that isn't proved safe is checked at run time.
 
