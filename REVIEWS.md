@@ -67,3 +67,36 @@ Each of these was seen, and could hurt a student, but may be as you want it.
 - A file whose lines end in CR alone, and whose first line is a comment, is all one comment. It opens as a new bench, with no warning.
 - README.md's two limits of saving are as it says. Unsaved work is lost if the window is closed. Saved work that another program or a second run has replaced is lost on quitting, with exit code 0.
 - Two long tapes that begin alike look the same in the list, as 16 symbols do at 80 columns, and NOTES.md lets `d` delete either.
+
+## 2027-01-06, a second review, of 544b2b0
+
+The code is the same as above, so both of those bugs are still open. This review looked elsewhere. Tried, in the built program on a terminal:
+- 200 random sittings with keys, clicks and the wheel, each typed slowly and then in a burst. None panicked. Fourteen left different files, all because `u` or `r` came before the last edit was saved.
+- Large benches: 20,000 commented examples, a tape of 100,000 symbols, 26,000 rules, and trials of 65,535 tapes that are undecided or have four-letter goals. The slowest took 33 seconds.
+- Ctrl-Z, Ctrl-C, SIGTERM and a closed window, just after an edit or while the examples are being run again.
+- Hard and dangling links, a name of 253 characters, a folder, pipes, and a file with the same content twice.
+- Symbols that join into one letter, right-to-left symbols, control characters in comments, long names, and a line of 6,000 symbols at a prompt.
+- Prompts, the help and open examples in small windows, and `r` behind a prompt.
+
+No wrong verdict, count or list was found. There's one new bug, which takes a slow bench.
+
+### Bug 3: an edit is lost if the window is closed while the examples are being run again
+Input: samples/increment.tm with `limit 1000000`, with the added line `rule carry _ -> 1 S right`, and with these 200 examples in place of its own:
+
+    python3 -c 'for i in range(200): print(f"example {i:b} -> halt {i+1:b}")'
+
+Open it, and 193 of 200 pass. Press Down and Enter, change the rule to `carry 0 -> 1 S right`, and press Enter. Now every example runs to the limit, and the screen is frozen for about 7 seconds. After one second, close the window, as a student might who thinks that it has hung.
+
+Right answer: the file has the edited rule. Rule 7 says that work is never lost silently, and README.md says "Each edit is saved". Its limit on closing the window is for work that can't be saved, and this file could be written all along.
+
+What it did: it ended 5 seconds later, and the file still had `carry 0 -> 1 S halt`. SIGTERM loses the edit too. It prints "stopped: the grace period after a signal ran out" and exits with 143, without the bench or a word about unsaved work. Ctrl-C at the same moment waits, and does save the edit.
+
+The loss needs more than 5 seconds of the freeze to be left, so a faster computer needs more examples.
+
+### For the owner to decide
+Each of these was seen, and follows the rules as they're written.
+- Switching a rule off can change the start state for good. Take `rule a 1 -> 1 R b`, `rule b _ -> _ S accept` and `example 1 -> accept`, with no `start` line. Switch the first rule off, press `r`, and add an example. The save writes `start b`. With the rule switched on again, the example that passed now fails. Should a save leave out a `start` that she never set?
+- A save drops the empty line that ties a comment to the line above it, so the comment then reads as the next line's. Take `start s`, `goal a -> accept`, `# about a`, an empty line and `goal b -> reject`. Change the limit, press `r`, and move the second goal up: `# about a` goes with `goal b`. Should a save keep that empty line?
+- An open example shows no tape at 60 by 10, and an endless one may need 12 rows. README.md only promises that size for the overview and the goals, but SPEC.md says that opening a failure shows the tape.
+- "Not loaded" goes after 6 seconds, and then nothing says that the verdicts are of an older version than the file's. Pressing `r` again doesn't restart that time, so its warning can be gone in under a second. Should it stay until the file loads?
+- Nothing on the screen says that the examples are being run, and no key works meanwhile. At the limit of 1,000,000, each edit of the machine took 4 seconds with 100 undecided examples, and 14 with 400.
