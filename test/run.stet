@@ -14,8 +14,8 @@ fn wait_for(terminal: net.Conn, edit screen: tui.Pane, text: Str) {
   }
 }
 
-// Opens bench.tm. For each turn, it types the keys and waits for the text. Then it quits.
-fn session(turns: [(Str, Str)], columns: tui.Dimension = 80, rows: tui.Dimension = 24) {
+// Opens bench.tm. For each turn, it types the keys and waits for the text.
+fn start(turns: [(Str, Str)], columns: tui.Dimension, rows: tui.Dimension) -> exec.Child {
   program = settings.program("PROGRAM") else panic("PROGRAM isn't set")
   options = exec.Start {
     input: :terminal,
@@ -33,6 +33,13 @@ fn session(turns: [(Str, Str)], columns: tui.Dimension = 80, rows: tui.Dimension
     wait_for(terminal, edit screen, text)
   }
 
+  child
+}
+
+// Takes those turns, and then quits.
+fn session(turns: [(Str, Str)], columns: tui.Dimension = 80, rows: tui.Dimension = 24) {
+  child = start(turns, columns, rows)
+  terminal = Exec.stream(child, :input) else panic("it has no terminal")
   terminal.add("q".bytes)
 
   // Read to the end, since it can't end while the terminal's buffer is full.
@@ -139,6 +146,36 @@ fn keep_many_comments() {
   }
 }
 
+// After the edit, every example runs to the limit, which takes several seconds in all. The program
+// is killed soon after the signal, so that a fast computer can't finish them in time either.
+fn stop_during_a_slow_rerun() {
+  var file = """
+    start right
+    limit 1000000
+    rule right 0 -> 0 R right
+    rule right 1 -> 1 R right
+    rule right _ -> _ L carry
+    rule carry 0 -> 1 S halt
+    rule carry 1 -> 0 L carry
+    rule carry _ -> 1 S right
+
+    """
+  for number in 0..200 {
+    file.add("example {number.to_radix(2, 1)} -> halt {(number + 1).to_radix(2, 1)}\n")
+  }
+
+  for is_hangup in [false, true] {
+    io.save("bench.tm", file)
+    turns = [("", "193 of 200 pass"), ("\x1b[B\r", "Rule: "), ("\x15carry 0 -> 1 S right\r", "")]
+    child = start(turns, 80, 24)
+    _ = tasks.sleep(1s)
+    _ = exec.stop(child, if is_hangup { :hup } else { :term }, 1s)
+    if not io.read_text("bench.tm").contains("rule carry 0 -> 1 S right") {
+      panic("the edit was lost")
+    }
+  }
+}
+
 fn main() {
   write_a_machine_and_come_back()
   take_a_million_steps()
@@ -146,4 +183,5 @@ fn main() {
   try_many_tapes()
   work_during_a_long_trial()
   keep_many_comments()
+  stop_during_a_slow_rerun()
 }
