@@ -5,6 +5,7 @@ import ./app { App }
 import ./bench { Bench }
 import ./bench_file { BenchFile }
 import ./look
+import ./report { Report }
 import ./room { min_panel_rows }
 import ./view
 
@@ -35,6 +36,11 @@ pub fn Workspace.save(edit self) { @file.save(@app.report.bench) }
 pub fn Workspace.text_for(self, bench: Bench) -> Text { @file.text_for(bench) }
 
 pub fn Workspace.show(edit self) {
+  // Running the examples can take longer than the program has left after a signal. So they're never
+  // run on a changed bench until its save has been tried.
+  claim before Report.revised(_, bench) { BenchFile.save(_, bench) called }
+  claim never uses Report.of except [Report.revised]
+
   ui.with_size((columns, rows) => {
     view.show(edit @app)
     if ui.is_pressed(:char('r')) { @reload() }
