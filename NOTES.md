@@ -39,6 +39,7 @@
 - Only an editor adds, changes or removes a comment. A save takes the comments that the file has at that moment, with no need for `r`, and undo leaves them alone. If the file is gone, it takes those that were last seen.
 - If the file was changed elsewhere, in more than its comments and layout, edits aren't saved, and the screen says so. `r` loads that version, and `u` after it puts the student's own back.
 - Work that's still unsaved at the end is printed with the file's comments, and the exit code is 1. That includes unsaved edits that a reload replaced, unless undo brought them back. The screen warns of those until then.
+- An edit or an undo is saved before the examples are run again, so closing the window or SIGTERM can't lose it. A save that failed is tried again at the next edit, every 5 seconds and on quitting.
 - Undo lasts until the program ends.
 - A pattern may have `~w` before `$w`, or without it. A result's tape is always in parts, so it's `halt 1 0` and not `halt 10`.
 - The goals and then the tapes are saved after the examples. `t` can change the tapes, but only undo or an editor takes the line away.

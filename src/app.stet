@@ -9,6 +9,11 @@ import ./replay { Replay }
 import ./report { Report, Slot }
 import ./trial { Plan, Trial, is_trial_of }
 
+// Is given each changed bench, before its examples are run.
+pub port Saving {
+  save(bench: Bench) keeps within forever
+}
+
 pub type App {
   // The whole App is copied for each key, and a report can be large.
   pub readonly report: Frozen<Report>,
@@ -74,7 +79,7 @@ spec fn App.replay_follows(self, before: App) -> Bool {
     and replay.run.steps() == min(earlier.run.steps(), replay.last_step)
 }
 
-// Every edit goes through here, so that it's tested at once and can be undone.
+// Every edit goes through here, so that it's saved and tested at once, and can be undone.
 pub fn App.change(edit self, edit_bench: fn(edit Bench)) {
   claim if @report.bench == old @report.bench {
     identical(self, old self)
@@ -103,6 +108,11 @@ fn App.retest(edit self, take bench: Bench) {
   claim @report.bench == bench and @past == old @past and @replay_follows(old self)
   claim if is_trial_of(old @trial, bench) { identical(@trial, old @trial) }
 
+  // Running the examples can take longer than the program has left after a signal.
+  claim before Report.revised(_, revised) { Saving.save(revised) called }
+
+  // Nor may a signal cancel the save.
+  _ = as_cleanup(() => Saving.save(bench))
   slot = @cursor()
   if bench.examples != @report.bench.examples { @replay = none }
   if Plan.of(bench) != Plan.of(@report.bench) {

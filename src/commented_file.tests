@@ -28,7 +28,7 @@ fn Desk.screen(edit self) -> ignorable Text {
   frame.text().words().list().join(" ")
 }
 
-// Returns the screen after these keys, a turn of any trial, and a save.
+// Returns the screen after these keys, and after a turn of any trial.
 fn Desk.press(edit self, keys: Str) -> ignorable Text {
   @screen()
   @session.send_keys(keys, uses_alt: false)

@@ -270,3 +270,12 @@ test "if nobody else changes the file, it catches up with the screen once the di
   for event in [Event.mend_disk, :wait] { sitting.go_through(event, 0) }
   expect bench_text.parse(saved()) == sitting.workspace.app.report.bench
 }
+
+test "each edit and undo is in the file before any time has passed" {
+  run_as_written()
+  var rng = random.new(u64(each(0..20))), sitting = Sitting.open()
+  for number in 0..12 {
+    sitting.go_through([Event.add, :undo][rng.below(2)], number)
+    expect bench_text.parse(saved()) == sitting.workspace.app.report.bench
+  }
+}

@@ -29,7 +29,7 @@ fn Window.frame(edit self) -> Frame {
 // Spaces and line breaks are cut down to one space, so that it doesn't matter where text wraps.
 fn squeezed(text: Str) -> Text { text.words().list().join(" ") }
 
-// Returns the screen after these keys, and after the save that follows an edit.
+// Returns the screen after these keys, and after a turn of any trial.
 fn Window.press(edit self, keys: Str) -> ignorable Text {
   _ = @frame()
   @session.send_keys(keys, uses_alt: false)

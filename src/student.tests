@@ -1,7 +1,8 @@
 // A student who types at the bench and reads its screen, with no terminal.
 import extra/term_ui as ui
 import extra/tui { Frame }
-import ./app { App }
+import ./app { App, Saving }
+import ./bench { Bench }
 import ./bench_text
 import ./view
 
@@ -26,6 +27,13 @@ pub const palindrome_goals = """
 
   """
 
+// She has no file.
+pub data Unsaved {}
+
+pub Unsaved is Saving {
+  fn save(self, _bench: Bench) -> Saving.save { :ok }
+}
+
 pub data Student { app: App, session: ui.Session }
 
 pub fn Student.new(file: Str) -> Student {
@@ -33,7 +41,9 @@ pub fn Student.new(file: Str) -> Student {
 }
 
 pub fn Student.frame(edit self) -> Frame {
-  @session.render((edit provider) => with ui.View = edit provider { view.show(edit @app) })
+  @session.render((edit provider) => with ui.View = edit provider, Saving = Unsaved {} {
+    view.show(edit @app)
+  })
 }
 
 // Returns the screen after these keys, with each run of spaces cut down to one.

@@ -1,7 +1,7 @@
 // Keeps the bench on the screen in step with its file.
 import extra/term_ui as ui
 import extra/tui { Run }
-import ./app { App }
+import ./app { App, Saving }
 import ./bench { Bench }
 import ./bench_file { BenchFile }
 import ./look
@@ -9,7 +9,6 @@ import ./report { Report }
 import ./room { min_panel_rows }
 import ./view
 
-const save_delay = 100ms
 const retry_delay = 5s
 const warning_time = 6s
 
@@ -21,31 +20,49 @@ pub type Workspace {
   pub readonly app: App,
   // Each bench that a reload replaced before it was saved, until it's back on the screen.
   pub readonly set_aside: List<Frozen<Bench>> = [],
-  file: BenchFile,
-  save_problem: Text? = none,
+  saver: Saver,
   load_problem: Text? = none,
+}
+
+// There's a problem for as long as an edit is waiting to be saved.
+type Saver { file: BenchFile, problem: Text? = none }
+
+fn Saver.try_to_save(edit self, bench: Bench) {
+  @problem = none
+  @file.save(bench) catch e { @problem = e.message }
+}
+
+Saver is Saving {
+  fn save(edit self, bench: Bench) -> Saving.save {
+    claim BenchFile.save(_, bench) called
+
+    @try_to_save(bench)
+    :ok
+  }
 }
 
 pub fn Workspace.open(take path: Path) -> Workspace {
   file = BenchFile.open(path)
-  Workspace { app: App.new(file.saved), file }
+  Workspace { app: App.new(file.saved), saver: Saver { file } }
 }
 
-pub fn Workspace.save(edit self) { @file.save(@app.report.bench) }
+pub fn Workspace.save(edit self) { @saver.file.save(@app.report.bench) }
 
-pub fn Workspace.text_for(self, bench: Bench) -> Text { @file.text_for(bench) }
+pub fn Workspace.text_for(self, bench: Bench) -> Text { @saver.file.text_for(bench) }
 
 pub fn Workspace.show(edit self) {
-  // Running the examples can take longer than the program has left after a signal. So they're never
-  // run on a changed bench until its save has been tried.
-  claim before Report.revised(_, bench) { BenchFile.save(_, bench) called }
-  claim never uses Report.of except [Report.revised]
+  // Only `retest` runs the examples, and it saves the bench first.
+  claim never uses Report.of except [App.retest]
+  claim never uses Report.revised except [App.retest]
 
   ui.with_size((columns, rows) => {
-    view.show(edit @app)
+    with Saving = edit @saver { view.show(edit @app) }
     if ui.is_pressed(:char('r')) { @reload() }
     @set_aside.retain(bench => bench.value != @app.report.bench)
-    @autosave()
+    if @saver.problem is not none and ui.every("save", retry_delay) {
+      @saver.try_to_save(@app.report.bench)
+    }
+
     if @load_problem is some(problem) and ui.after(problem, warning_time) { @load_problem = none }
     show_warnings(@warnings(), columns, max_rows: max(rows - min_panel_rows, usual_warning_rows))
   })
@@ -60,7 +77,7 @@ fn Workspace.warnings(self) -> List<Run> {
     })
   }
 
-  if @save_problem is some(problem) {
+  if @saver.problem is some(problem) {
     warnings.push(Run { text: "Not saved: {problem}. (r reloads the file.)", style: look.bad })
   }
 
@@ -82,23 +99,16 @@ fn show_warnings(warnings: [Run], columns: Size, max_rows: Size) {
   }
 }
 
-fn Workspace.autosave(edit self) {
-  if @file.is_saved(@app.report.bench) {
-    @save_problem = none
-  } else if ui.every("save", if @save_problem is none { save_delay } else { retry_delay }) {
-    @save() catch problem { @save_problem = problem.message }
-  }
-}
-
 // Loading is an edit like any other, so undo brings back whatever it replaced.
 fn Workspace.reload(edit self) {
-  was_saved = @file.is_saved(@app.report.bench)
-  @file.reload() catch problem {
+  was_saved = @saver.file.is_saved(@app.report.bench)
+  @saver.file.reload() catch problem {
     @load_problem = problem.message
     return
   }
 
-  @load_problem = none
+  (@saver.problem, @load_problem) = (none, none)
   if not was_saved { @set_aside.push(Frozen.of(@app.report.bench)) }
-  @app.change(bench => bench = copy @file.saved)
+  loaded = copy @saver.file.saved
+  with Saving = edit @saver { @app.change(bench => bench = loaded) }
 }

@@ -187,7 +187,7 @@ test "a reload that changes the examples closes the open one, and undo doesn't r
 
 const with_goals = "rule s a -> a S accept\nexample a -> accept\ngoal $w -> accept $w\ntapes ab 2\n"
 
-// Returns the screen after a turn of the trial, and a save.
+// Returns the screen after a turn of the trial.
 fn Desk.wait(edit self) -> ignorable Text {
   @session.advance(1s)
   @frame().text()
