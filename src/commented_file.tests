@@ -162,3 +162,17 @@ test "a rule that was switched off elsewhere isn't switched on by a save, but is
   desk.press("ruu")
   expect read_file() == increment.replace(rule, "{rule}# {rule}")
 }
+
+test "r on a file that's gone leaves the bench, and warns until it's saved or loaded" {
+  var desk = Desk.open(exercise)
+  Fs.files.clear()
+  desk.press("r")
+  desk.session.advance(10s)
+  screen = desk.press("u")
+  expect screen.contains("2 of 3 pass") and screen.contains("The file is missing")
+  expect desk.workspace.app.past.is_empty() and not Fs.files.has("bench.tm")
+
+  keys = each("l{clear_line}50\r", "r")
+  if keys == "r" { write_file(exercise) }
+  expect not desk.press(keys).contains("The file is missing")
+}

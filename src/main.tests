@@ -5,6 +5,7 @@ import system { FakeDisk, FakeEnv, FakeLog, FakeStdin, FakeStdout }
 import tasks
 import unix { FakeTerminal }
 import ./bench_text
+import ./student { clear_line, increment }
 
 with Env = FakeEnv { vars: Map(), arguments: ["bench.tm"] },
   Fs, Disk, FileInfo, FileControl = FakeDisk.new(),
@@ -182,6 +183,56 @@ test "a reload leaves nothing to print if the work had been saved" {
   Stdin.after(3s, "rq")
   expect main_with(() => Fs.files["bench.tm"] = copy "limit 7".bytes) == 0
   expect saved() == "limit 7" and not Stdout.out.contains("unsaved")
+}
+
+const signed = "# Ada\n" + increment
+const set_limit = "l{clear_line}50\r"
+
+test "after r on a file that's gone, quitting prints the bench with its comments" {
+  Fs.files["bench.tm"] = copy signed.bytes
+  Stdin.after(3s, "r")
+  Stdin.after(13s, each("q", "uq"))
+  expect main_with(() => Fs.files.clear()) == 1
+  expect Stdout.out.utf8_lossy().count(signed) == 1 and not Fs.files.has("bench.tm")
+}
+
+test "after r on a file that's gone, the next edit or undo writes it again with its comments" {
+  (before, after, limit) = each(("", set_limit, "50"), (set_limit, "u", "10000"))
+  Fs.files["bench.tm"] = copy signed.bytes
+  Stdin.after(1s, before + "\t")
+  Stdin.after(3s, "r{after}q")
+  expect main_with(() => Fs.files.clear()) == 0
+  expect saved() == signed.replace("10000", limit) and not Stdout.out.contains("# Ada")
+}
+
+test "an edit that can't be saved because the folder is gone is printed once, even after r" {
+  Env.arguments = ["work/bench.tm"]
+  io.make_folders("work")
+  io.save("work/bench.tm", signed)
+  Stdin.after(3s, "{set_limit}rq")
+  expect main_with(() => io.rename("work", "moved") catch e { panic("{e}") }) == 1
+  expect Stdout.out.utf8_lossy().count("# Ada") == 1
+    and Stdout.out.contains(signed.replace("10000", "50"))
+}
+
+test "r does nothing in a new bench that has had no file and no edit" {
+  Stdin.after(1s, "r")
+  Stdin.after(3s, "q")
+  expect main_with(() => {}) == 0 and not Fs.files.has("bench.tm")
+  expect not Stdout.out.contains("is missing") and not Stdout.out.contains("limit 10000")
+}
+
+test "a bench whose file was gone is printed with its own comments if another takes its place" {
+  Fs.files["bench.tm"] = copy signed.bytes
+  Stdin.after(3s, "r")
+  Stdin.after(5s, "rq")
+  code = main_with(() => {
+    Fs.files.clear()
+    _ = tasks.sleep(2s)
+    Fs.files["bench.tm"] = copy "limit 7".bytes
+  })
+
+  expect code == 1 and Stdout.out.contains(signed) and saved() == "limit 7"
 }
 
 type Event =
