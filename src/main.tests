@@ -242,6 +242,7 @@ type Event =
   | wait
   | add_elsewhere
   | comment
+  | lose_file
   | fill_disk
   | break_syncs
   | mend_disk
@@ -268,6 +269,13 @@ fn Sitting.press(edit self, keys: Str) {
 
 fn Sitting.bench_text(self) -> Text { bench_text.format(@workspace.app.report.bench) }
 
+fn Sitting.add_in_editor(edit self, line: Str) {
+  // Whoever writes a file afresh decides which comments it has.
+  if not Fs.files.has("bench.tm") { @owed.retain(owed => not owed.starts_with("#")) }
+  Fs.files["bench.tm"] = concat([saved(), line])
+  @owed.push(line)
+}
+
 // `number` makes the event's example differ from all the others.
 fn Sitting.go_through(edit self, event: Event, number: Int) {
   example = "{number} -> halt"
@@ -287,13 +295,13 @@ fn Sitting.go_through(edit self, event: Event, number: Int) {
       @session.advance(6s)
       @draw()
     }
-    :add_elsewhere => {
-      Fs.files["bench.tm"] = concat([saved(), "example {example}\n"])
-      @owed.push("example {example}\n")
-    }
-    :comment => {
-      Fs.files["bench.tm"] = concat([saved(), "# note {number}\n"])
-      @owed.push("# note {number}\n")
+    :add_elsewhere => @add_in_editor("example {example}\n")
+    :comment => @add_in_editor("# note {number}\n")
+    :lose_file => {
+      // The bench can only answer for what it has seen, and only notices the loss if it looks.
+      @press("r")
+      Fs.files.clear()
+      @press("r")
     }
     :fill_disk => Fs.free_bytes = 0
     :break_syncs => Fs.syncs_before_failure = 1  // The next save fails when it's nearly done.
