@@ -10,8 +10,14 @@ const save_wait = 2s
 
 pub data FileProblem { message: Text }
 
+pub type Presence =
+  | unneeded  // There has been no file and no edit.
+  | expected
+  | missing  // A reload found no file, and nothing has been saved or loaded since.
+
 pub type BenchFile {
   path: Path,
+  pub readonly presence: Presence,
   // The bench that the file held when it was last read or written.
   pub readonly saved: Bench,
   // A save can fail after it has replaced the file, so the file may hold one of these instead.
@@ -23,8 +29,10 @@ pub type BenchFile {
 
 // A missing file counts as a new bench, and isn't created until there's something to save.
 pub fn BenchFile.open(take path: Path) -> BenchFile {
+  var presence = Presence.expected
   text = io.read_text(path) catch e {
     if e.reason is not :missing { fail FileProblem { message: "{e.unquoted()}" } }
+    presence = :unneeded
     ""
   }
 
@@ -32,12 +40,24 @@ pub fn BenchFile.open(take path: Path) -> BenchFile {
     fail FileProblem { message: "line {bad.number}: {bad.message}" }
   }
 
-  BenchFile { path, saved, comments: Frozen.of(Comments.of(text)) }
+  BenchFile { path, presence, saved, comments: Frozen.of(Comments.of(text)) }
 }
 
-pub fn BenchFile.reload(edit self) { self = BenchFile.open(@path) }
+// Returns false if there's no file, and then keeps what was last seen of it.
+pub fn BenchFile.reload(edit self) -> Bool {
+  file = BenchFile.open(@path)
+  if file.presence is :expected {
+    self = file
+    return true
+  }
 
-pub fn BenchFile.is_saved(self, bench: Bench) -> Bool { bench == @saved and @in_doubt.is_empty() }
+  if @presence is :expected { @presence = :missing }
+  false
+}
+
+pub fn BenchFile.is_saved(self, bench: Bench) -> Bool {
+  bench == @saved and @in_doubt.is_empty() and @presence is not :missing
+}
 
 pub fn BenchFile.text_for(self, bench: Bench) -> Text {
   @comments.added_to(bench_text.format(bench))
@@ -49,6 +69,7 @@ pub fn BenchFile.save(edit self, bench: Bench) {
   claim if succeeds { @is_saved(bench) }
 
   if @is_saved(bench) { return }
+  if @presence is :unneeded { @presence = :expected }
   known = @in_doubt + [@saved, bench]
   path = copy @path
   io.update(path, wait: save_wait, contents => {
@@ -66,6 +87,7 @@ pub fn BenchFile.save(edit self, bench: Bench) {
     fail FileProblem { message: "{e.unquoted()}" }
   }
 
+  @presence = :expected
   @saved = bench
   @in_doubt.clear()
 }

@@ -39,15 +39,13 @@ fn save_or_print(edit workspace: Workspace) -> Bool {
   // The save comes first, since printing can end the program if the terminal has gone.
   var is_saved = true
   workspace.save() catch e {
-    print_unsaved(workspace.text_for(workspace.app.report.bench), e.message)
+    print_unsaved(workspace.text(), e.message)
     is_saved = false
   }
 
-  for bench in workspace.set_aside {
-    print_unsaved(workspace.text_for(bench.value), "a reload replaced it")
-  }
-
-  is_saved and workspace.set_aside.is_empty()
+  set_aside = workspace.set_aside_texts()
+  for text in set_aside { print_unsaved(text, "a reload replaced it") }
+  is_saved and set_aside.is_empty()
 }
 
 fn print_unsaved(file: Str, reason: Str) {

@@ -170,6 +170,7 @@ test "a save that failed is tried again while the program is still running" {
 
 test "unsaved work that a reload replaced is printed at the end" {
   run_as_written()
+  Fs.files["bench.tm"] = copy "start start".bytes
   Fs.free_bytes = 0
   Stdin.after(1s, first_rule)
   Stdin.after(2s, "r")
@@ -220,6 +221,14 @@ test "r does nothing in a new bench that has had no file and no edit" {
   Stdin.after(3s, "q")
   expect main_with(() => {}) == 0 and not Fs.files.has("bench.tm")
   expect not Stdout.out.contains("is missing") and not Stdout.out.contains("limit 10000")
+}
+
+test "r leaves a new bench's first edit on the screen, if that couldn't be saved" {
+  Fs.free_bytes = 0
+  Stdin.after(1s, first_rule + "r")
+  Stdin.after(3s, "q")
+  expect main_with(() => {}) == 1 and Stdout.out.utf8_lossy().count(first_file) == 1
+  expect Stdout.out.contains("The file is missing") and not Stdout.out.contains("A reload replaced")
 }
 
 test "a bench whose file was gone is printed with its own comments if another takes its place" {

@@ -86,6 +86,25 @@ test "long warnings are cut short, so that each has some room and so does the se
   }
 }
 
+// Brings up all four warnings.
+fn Window.raise_every_warning(edit self) {
+  write_file(increment)
+  @press("l{clear_line}500\rr")
+  Fs.files.clear()
+  @press("r")
+  write_file("shopping list")
+  @press("l{clear_line}600\rr")
+}
+
+const every_warning = ["A reload replaced", "The file is missing.", "Not saved: ", "Not loaded: "]
+
+test "60 by 10 has room for the selected row and something of all four warnings" {
+  var window = Window.open(palindrome, (60, 10))
+  window.raise_every_warning()
+  screen = window.press("\t")
+  expect screen.contains("✓ pass 0 halt 1") and every_warning.all(start => screen.contains(start))
+}
+
 test "a short window keeps its panel behind a prompt" {
   var window = Window.open(palindrome, (120, 10))
   expect window.press("\tl").contains("Examples: 4 of 5 pass")

@@ -3,7 +3,7 @@ import extra/term_ui as ui
 import extra/tui { Run }
 import ./app { App, Saving }
 import ./bench { Bench }
-import ./bench_file { BenchFile }
+import ./bench_file { BenchFile, FileProblem }
 import ./look
 import ./report { Report }
 import ./room { min_panel_rows }
@@ -12,17 +12,20 @@ import ./view
 const retry_delay = 5s
 const warning_time = 6s
 
-// The three warnings usually take two rows each at 60 columns. They keep that much even if it
-// leaves no room for a panel.
+// Three warnings usually take two rows each at 60 columns. They keep that much even if it leaves no
+// room for a panel.
 const usual_warning_rows = 6
 
 pub type Workspace {
   pub readonly app: App,
-  // Each bench that a reload replaced before it was saved, until it's back on the screen.
-  pub readonly set_aside: List<Frozen<Bench>> = [],
+  set_aside: List<Frozen<SetAside>> = [],
   saver: Saver,
   load_problem: Text? = none,
 }
+
+// A bench that a reload replaced before it was saved, until it's back on the screen. If its file
+// had gone, so had its comments, and it keeps the text that has them.
+data SetAside { bench: Bench, text: Text? }
 
 // There's a problem for as long as an edit is waiting to be saved.
 type Saver { file: BenchFile, problem: Text? = none }
@@ -46,9 +49,22 @@ pub fn Workspace.open(take path: Path) -> Workspace {
   Workspace { app: App.new(file.saved), saver: Saver { file } }
 }
 
-pub fn Workspace.save(edit self) { @saver.file.save(@app.report.bench) }
+// The last try, on quitting. A file that's missing is only written again for an edit.
+pub fn Workspace.save(edit self) {
+  if @is_file_missing() and @saver.problem is none {
+    fail FileProblem { message: "the file is missing" }
+  }
 
-pub fn Workspace.text_for(self, bench: Bench) -> Text { @saver.file.text_for(bench) }
+  @saver.file.save(@app.report.bench)
+}
+
+fn Workspace.is_file_missing(self) -> Bool { @saver.file.presence is :missing }
+
+pub fn Workspace.text(self) -> Text { @saver.file.text_for(@app.report.bench) }
+
+pub fn Workspace.set_aside_texts(self) -> List<Text> {
+  @set_aside.map(work => work.text else @saver.file.text_for(work.bench))
+}
 
 pub fn Workspace.show(edit self) {
   // Only `retest` runs the examples, and it saves the bench first.
@@ -58,7 +74,7 @@ pub fn Workspace.show(edit self) {
   ui.with_size((columns, rows) => {
     with Saving = edit @saver { view.show(edit @app) }
     if ui.is_pressed(:char('r')) { @reload() }
-    @set_aside.retain(bench => bench.value != @app.report.bench)
+    @set_aside.retain(work => work.bench != @app.report.bench)
     if @saver.problem is not none and ui.every("save", retry_delay) {
       @saver.try_to_save(@app.report.bench)
     }
@@ -74,6 +90,13 @@ fn Workspace.warnings(self) -> List<Run> {
     warnings.push(Run {
       text: "A reload replaced unsaved edits. Undo brings them back, or quitting prints them.",
       style: look.doubtful,
+    })
+  }
+
+  if @is_file_missing() {
+    warnings.push(Run {
+      text: "The file is missing. An edit saves it, or q prints it.",
+      style: look.bad,
     })
   }
 
@@ -102,13 +125,19 @@ fn show_warnings(warnings: [Run], columns: Size, max_rows: Size) {
 // Loading is an edit like any other, so undo brings back whatever it replaced.
 fn Workspace.reload(edit self) {
   was_saved = @saver.file.is_saved(@app.report.bench)
-  @saver.file.reload() catch problem {
+  text: Text? = if @is_file_missing() { @text() } else { none }
+  is_loaded = @saver.file.reload() catch problem {
     @load_problem = problem.message
     return
   }
 
-  (@saver.problem, @load_problem) = (none, none)
-  if not was_saved { @set_aside.push(Frozen.of(@app.report.bench)) }
+  @load_problem = none
+  if not is_loaded { return }
+  @saver.problem = none
+  if not was_saved {
+    @set_aside.push(Frozen.of(SetAside { bench: @app.report.bench, text }))
+  }
+
   loaded = copy @saver.file.saved
   with Saving = edit @saver { @app.change(bench => bench = loaded) }
 }
