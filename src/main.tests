@@ -147,6 +147,13 @@ test "after a change elsewhere, r takes that version, and then u takes the stude
   expect saved() == kept and Stdout.out.contains("changed elsewhere")
 }
 
+test "Ctrl-C quits while undo is asking, and leaves the version that was loaded" {
+  Stdin.after(3s, "ru")
+  Stdin.after(4s, "\x03")
+  expect main_with(() => Fs.files["bench.tm"] = copy "limit 7".bytes) == 130
+  expect saved() == "limit 7"
+}
+
 test "reloading a file that has a mistake says where it is" {
   Stdin.after(3s, "r")
   Stdin.after(4s, "q")

@@ -3,6 +3,7 @@ import random
 import system { FakeDisk }
 import extra/term_ui as ui
 import extra/tui { Frame }
+import ./bench_text
 import ./look
 import ./notation
 import ./plain_goal { random_goal }
@@ -352,4 +353,61 @@ test "counts that need two rows are all shown at 60 by 10" {
   shown = window.press("g\t")
   expect shown.contains("Tried 2,047 tapes: 1,023 pass, 1,024 fail, 0 undecided, 0 skipped")
   expect shown.contains("✗ fail _ accept")
+}
+
+const extended = increment + "rule carry _ -> 1 S halt\nexample 11 -> halt 100\n"
+const question = "The version loaded from the file will be lost. y goes ahead"
+
+fn Window.after_reload(size: (Int, Int), keys: Str) -> Window {
+  var window = Window.open(increment, size)
+  window.press(keys)
+  write_file(extended)
+  window.press("r")
+  window
+}
+
+fn Window.holds(self, file: Str) -> Bool {
+  @workspace.app.report.bench == bench_text.parse(file)
+    and bench_text.parse(Fs.files["bench.tm"].utf8_lossy()) == bench_text.parse(file)
+}
+
+test "undoing a reload asks first, and undoing an edit doesn't" {
+  keys = each("\t", "g")
+  var window = Window.after_reload(each((80, 24), (60, 10)), keys)
+  window.press("l{clear_line}50\r")
+  for is_asked in [false, true, false, true] {
+    screen = window.press("u")
+    expect screen.contains(question) == is_asked and window.holds(extended)
+    expect screen.contains(if keys == "g" { "Goals" } else { "4 of 4 pass (step limit 10,000)" })
+  }
+
+  screen = window.press("y")
+  expect not screen.contains(question) and window.holds(increment)
+  expect keys == "g" or screen.contains("2 of 3 pass")
+}
+
+test "the question stays until a key answers it, and any key but y does nothing else" {
+  var window = Window.after_reload((80, 24), each("", "\t", "\t\r", "g"))
+  before = window.press("")
+  window.press("u")
+  window.session.advance(1h)
+  expect window.press("").contains(question)
+  write_file(increment)
+  key = each("u", "q", "r", "d", "l", "?", "Y", "\r", "\t", escape, down, "\x1b[200~y\x1b[201~")
+  expect window.press(key) == before and not window.session.has_quit()
+}
+
+test "60 by 10 shows the whole question, the selected row and something of every warning" {
+  var window = Window.open(palindrome, (60, 10))
+  window.raise_every_warning()
+  screen = window.press("\tuu")
+  expect screen.contains(question + ", and any other key cancels.")
+  expect screen.contains("✓ pass 0 halt 1") and every_warning.all(start => screen.contains(start))
+}
+
+test "a reload of new comments or a new layout is nothing to undo" {
+  var window = Window.open(increment, (80, 24))
+  window.press("l{clear_line}50\r")
+  write_file("# Ada\n" + increment.replace("10000", "  50").replace("\n\n", "\n"))
+  expect not window.press("ru").contains(question) and window.holds(increment)
 }
