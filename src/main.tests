@@ -254,6 +254,7 @@ test "a bench whose file was gone is printed with its own comments if another ta
 type Event =
   | add
   | undo
+  | undo_and_agree
   | reload
   | wait
   | add_elsewhere
@@ -264,7 +265,8 @@ type Event =
   | mend_disk
 
 // A student at work. `owed` has the line of each example or comment that she, or somebody with an
-// editor, has added, and that she hasn't taken off the screen with undo.
+// editor, has added, and that she hasn't taken off the screen with undo. For an editor's examples,
+// which are the ones that accept, she also has to agree that they'll be lost.
 type Sitting { workspace: Workspace, session: ui.Session, owed: List<Text> = [] }
 
 fn Sitting.open() -> Sitting {
@@ -274,11 +276,11 @@ fn Sitting.open() -> Sitting {
   sitting
 }
 
-fn Sitting.draw(edit self) {
-  _ = @session.render((edit provider) => with ui.View = edit provider { @workspace.show() })
+fn Sitting.draw(edit self) -> ignorable Text {
+  @session.render((edit provider) => with ui.View = edit provider { @workspace.show() }).text()
 }
 
-fn Sitting.press(edit self, keys: Str) {
+fn Sitting.press(edit self, keys: Str) -> ignorable Text {
   @session.send_keys(keys)
   @draw()
 }
@@ -300,18 +302,22 @@ fn Sitting.go_through(edit self, event: Event, number: Int) {
       @press("a{example}\r")
       @owed.push("example {example}\n")
     }
-    :undo => {
+    :undo | :undo_and_agree => {
       before = @bench_text()
-      @press("u")
+      has_agreed = @press("u").contains("will be lost") and event is :undo_and_agree
+      @press(if has_agreed { "y" } else { "n" })
       after = @bench_text()
-      @owed.retain(line => after.contains(line) or not before.contains(line))
+      @owed.retain(line => {
+        is_undone = before.contains(line) and not after.contains(line)
+        not is_undone or (line.contains("accept") and not has_agreed)
+      })
     }
     :reload => @press("r")
     :wait => {
       @session.advance(6s)
       @draw()
     }
-    :add_elsewhere => @add_in_editor("example {example}\n")
+    :add_elsewhere => @add_in_editor("example {number} -> accept\n")
     :comment => @add_in_editor("# note {number}\n")
     :lose_file => {
       // The bench can only answer for what it has seen, and only notices the loss if it looks.
@@ -339,7 +345,16 @@ test "whatever happens, work that wasn't undone ends up saved or printed" {
 
 test "if nobody else changes the file, it catches up with the screen once the disk works" {
   run_as_written()
-  events: List<Event> = [:add, :undo, :reload, :wait, :wait, :fill_disk, :break_syncs, :mend_disk]
+  events: List<Event> = [
+    :add,
+    :undo_and_agree,
+    :reload,
+    :wait,
+    :wait,
+    :fill_disk,
+    :break_syncs,
+    :mend_disk,
+  ]
   var rng = random.new(u64(each(0..200))), sitting = Sitting.open()
   for number in 0..12 { sitting.go_through(events[rng.below(events.size)], number) }
   for event in [Event.mend_disk, :wait] { sitting.go_through(event, 0) }
