@@ -37,7 +37,8 @@
 - Comments count in a bad line's number, and the message for an unknown line says that a comment begins with `#`. A file with nothing but comments opens as a new bench.
 - A save keeps every comment as it was written, though not the empty lines around it. The file's opening block of comments stays at the top, and those that end it stay at the end. Any other goes with the line below it, or with the line just above it if an empty line follows. If that line is deleted, the comment stays where it was.
 - Only an editor adds, changes or removes a comment. A save takes the comments that the file has at that moment, with no need for `r`, and undo leaves them alone. If the file is gone, it takes those that were last seen.
-- If the file was changed elsewhere, in more than its comments and layout, edits aren't saved, and the screen says so. `r` loads that version, and `u` after it puts the student's own back.
+- If the file was changed elsewhere, in more than its comments and layout, edits aren't saved, and the screen says so. `r` loads that version, and undoing that puts the student's own back.
+- Undoing a reload asks first, in place of the list of keys. `y` goes ahead, Ctrl-C quits, and any other key or a paste only cancels. A click doesn't answer. The warnings are cut short if the question needs their rows. A reload that changed only comments or layout is nothing to undo.
 - `r` on a file that's gone changes nothing, and warns until the file is next saved or loaded. Only an edit or an undo writes it again, or the retry of one that couldn't be saved. Until then the bench counts as unsaved, even if another file takes its place. In a new bench that has had no file and no edit, `r` does nothing.
 - Work that's still unsaved at the end is printed with the file's comments, and the exit code is 1. That includes unsaved edits that a reload replaced, unless undo brought them back. The screen warns of those until then.
 - An edit or an undo is saved before the examples are run again, so closing the window or SIGTERM can't lose it. A save that failed is tried again at the next edit, every 5 seconds and on quitting.

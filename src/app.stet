@@ -18,7 +18,7 @@ pub type App {
   // The whole App is copied for each key, and a report can be large.
   pub readonly report: Frozen<Report>,
   pub readonly trial: Trial?,
-  pub readonly past: List<Frozen<Bench>> = [],
+  pub readonly past: List<Change> = [],
   pub selected: Selection = Selection {},
   pub prompt: Prompt? = none,
   pub replay: Replay? = none,
@@ -27,10 +27,15 @@ pub type App {
   // After a long turn, the trial rests so that the keys can catch up.
   pub rests_until: MonotonicTime? = none,
   pub shows_help: Bool = false,
+  pub asks_to_undo: Bool = false,
 }
   // **Never stale.** The trial is of the machine, the limit, the goals and the tapes as they are
   // now.
   claim is_trial_of(@trial, @report.bench)
+
+pub type Cause = student | reload
+
+pub data Change { before: Frozen<Bench>, cause: Cause }
 
 // Each is named after its control.
 pub type Panel = table | examples | missing | unused | goals | counterexamples
@@ -80,28 +85,36 @@ spec fn App.replay_follows(self, before: App) -> Bool {
 }
 
 // Every edit goes through here, so that it's saved and tested at once, and can be undone.
-pub fn App.change(edit self, edit_bench: fn(edit Bench)) {
+pub fn App.change(edit self, cause: Cause = :student, edit_bench: fn(edit Bench)) {
   claim if @report.bench == old @report.bench {
     identical(self, old self)
   } else {
-    @replay_follows(old self) and @past == old @past + [Frozen.of(old @report.bench)]
+    @replay_follows(old self)
+      and @past == old @past + [Change { before: Frozen.of(old @report.bench), cause }]
   }
 
   var bench = @report.bench
   edit_bench(edit bench)
   if bench == @report.bench { return }
-  @past.push(Frozen.of(@report.bench))
+  @past.push(Change { before: Frozen.of(@report.bench), cause })
   @retest(bench)
 }
 
+// Undoing a reload overwrites what an editor wrote, and there's no way back.
+pub fn App.undo_or_ask(edit self) {
+  if @past.last()?.cause == :reload { @asks_to_undo = true } else { @undo() }
+}
+
 pub fn App.undo(edit self) {
-  claim if (old @past).last() is some(bench) {
-    @report.bench == bench.value and @past + [bench] == old @past and @replay_follows(old self)
+  claim if (old @past).last() is some(change) {
+    @report.bench == change.before.value
+      and @past + [change] == old @past
+      and @replay_follows(old self)
   } else {
     identical(self, old self)
   }
 
-  if @past.pop() is some(bench) { @retest(bench.value) }
+  if @past.pop() is some(change) { @retest(change.before.value) }
 }
 
 fn App.retest(edit self, take bench: Bench) {

@@ -159,7 +159,7 @@ test "a rule that was switched off elsewhere isn't switched on by a save, but is
   write_file(increment.replace(rule, "# " + rule))
   expect desk.press("l{clear_line}50\r").contains("Not saved: the file was changed elsewhere")
   expect read_file() == increment.replace(rule, "# " + rule)
-  desk.press("ruu")
+  desk.press("ruyu")
   expect read_file() == increment.replace(rule, "{rule}# {rule}")
 }
 

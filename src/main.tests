@@ -139,8 +139,8 @@ test "a comment that's added during a sitting is still there after the last edit
   expect saved() == "# Ada\n" + first_file
 }
 
-test "after a change elsewhere, r takes that version, and then u takes the student's own" {
-  (keys, code, kept) = each(("q", 1, "limit 7"), ("rq", 1, "limit 7"), ("ruq", 0, first_file))
+test "after a change elsewhere, r takes that version, and then u and y take the student's own" {
+  (keys, code, kept) = each(("q", 1, "limit 7"), ("rq", 1, "limit 7"), ("ruyq", 0, first_file))
   Stdin.after(3s, first_rule)
   Stdin.after(4s, keys)
   expect main_with(() => Fs.files["bench.tm"] = copy "limit 7".bytes) == code

@@ -44,6 +44,8 @@ pub fn show(edit app: App) {
     app.selected.panel = panel
   }
 
+  if app.asks_to_undo { take_answer(edit app) }
+
   ui.with_size((columns, rows) => {
     room = Room { columns, rows, focused: app.selected.panel }
     var key_rows = room.spare_rows()
@@ -58,11 +60,21 @@ pub fn show(edit app: App) {
 
     shared_keys(edit app)
 
-    ui.column(height: :at_most(key_rows), () => ui.key_help())
+    if not app.asks_to_undo { ui.column(height: :at_most(key_rows), () => ui.key_help()) }
   })
 
   prompt_dialog(edit app)
   if app.shows_help { help_dialog(edit app) }
+}
+
+// The workspace shows the question, so that it covers no warning and no selected row.
+fn take_answer(edit app: App) {
+  ui.intercept_keys(event => {
+    if event is :key(:char('c'), :ctrl) { return false }
+    app.asks_to_undo = false
+    if event is :key(:char('y'), :plain) { app.undo() }
+    true
+  })
 }
 
 fn shared_keys(edit app: App) {
@@ -72,7 +84,7 @@ fn shared_keys(edit app: App) {
     app.ask(:step_limit)
   }
 
-  if not app.past.is_empty() and ui.is_pressed(:char('u'), help: "undo") { app.undo() }
+  if not app.past.is_empty() and ui.is_pressed(:char('u'), help: "undo") { app.undo_or_ask() }
   if ui.is_pressed(:char('?'), help: "help") { app.shows_help = true }
   if ui.is_pressed(:char('q'), help: "quit") { ui.quit() }
 }

@@ -16,6 +16,9 @@ const warning_time = 6s
 // room for a panel.
 const usual_warning_rows = 6
 
+const undo_question = "Undo the reload? The version loaded from the file will be lost. "
+  + "y goes ahead, and any other key cancels."
+
 pub type Workspace {
   pub readonly app: App,
   set_aside: List<Frozen<SetAside>> = [],
@@ -80,7 +83,9 @@ pub fn Workspace.show(edit self) {
     }
 
     if @load_problem is some(problem) and ui.after(problem, warning_time) { @load_problem = none }
-    show_warnings(@warnings(), columns, max_rows: max(rows - min_panel_rows, usual_warning_rows))
+    var spare_rows = max(rows - min_panel_rows, usual_warning_rows)
+    if @app.asks_to_undo { spare_rows -= show_question(columns) }
+    show_warnings(@warnings(), columns, max_rows: max(spare_rows, 0))
   })
 }
 
@@ -111,6 +116,12 @@ fn Workspace.warnings(self) -> List<Run> {
   warnings
 }
 
+// Returns its height. It's never cut short to make room for a warning.
+fn show_question(columns: Size) -> Size {
+  ui.text(undo_question, style: look.strong)
+  tui.wrap([Run { text: undo_question, style: look.strong }], columns).size
+}
+
 // A warning may quote a path or a name of any length. If they don't all fit, the longest are cut
 // short.
 fn show_warnings(warnings: [Run], columns: Size, max_rows: Size) {
@@ -139,5 +150,5 @@ fn Workspace.reload(edit self) {
   }
 
   loaded = copy @saver.file.saved
-  with Saving = edit @saver { @app.change(bench => bench = loaded) }
+  with Saving = edit @saver { @app.change(:reload, bench => bench = loaded) }
 }

@@ -141,7 +141,7 @@ fn Desk.act(edit self, action: Action, shown: Shown, edit rng: random.Rng) {
     :undo => {
       if @benches.size == 1 { return @press("u") }
       _ = @benches.pop()
-      @go_to(@step, "u")
+      @go_to(@step, "uy")  // Unless undo asks, y does nothing.
     }
     :reload => {
       bench = Bench { ..@bench(), machine: random_setup(u64(rng.below(1000))).machine }
@@ -181,7 +181,7 @@ test "a reload that changes the examples closes the open one, and undo doesn't r
   write_file(Bench { ..bench, examples: [] })
   desk.press("r")
   expect desk.frame().text().contains("Examples: none yet")
-  desk.press("u")
+  desk.press("uy")
   expect desk.frame().text().contains(" of 1 pass")
 }
 
@@ -211,7 +211,7 @@ test "a reload or its undo starts the trial afresh only if it changes what's tri
   )
   var desk = Desk.at_goals()
   write_file(bench_text.parse(file))
-  for (key, shown) in [("r", counts), ("u", "7 tapes: 3 pass")] {
+  for (key, shown) in [("r", counts), ("uy", "7 tapes: 3 pass")] {
     desk.press(key)
     screen = desk.frame().text()
     expect screen.contains("Trying: 0 of") == is_afresh and screen.contains("✗") != is_afresh
