@@ -2,7 +2,7 @@
 import system { FakeDisk }
 import extra/term_ui as ui
 import ./bench { Bench }
-import ./student { clear_line, down, increment }
+import ./student { clear_line, down, increment, up }
 import ./workspace { Workspace }
 
 with Fs, Disk, FileInfo, FileControl = FakeDisk.new()
@@ -175,4 +175,27 @@ test "r on a file that's gone leaves the bench, and warns until it's saved or lo
   keys = each("l{clear_line}50\r", "r")
   if keys == "r" { write_file(exercise) }
   expect not desk.press(keys).contains("The file is missing")
+}
+
+test "switching the first rule off and on again leaves the start state as it was" {
+  file = "rule a 1 -> 1 R b\nrule b _ -> _ S accept\nexample 1 -> accept\n"
+  var desk = Desk.open(file)
+  write_file("# " + file)
+  desk.press("r\ta11 -> accept\r")
+  expect read_file().contains("example 11") and not read_file().contains("start")
+
+  write_file(read_file().replace("# ", ""))
+  expect desk.press("r").contains("1 of 2 pass") and desk.bench().machine.start == "a"
+
+  // The table's cursor stayed on b.
+  desk.press("\t\t\t{up}d")
+  expect desk.bench().machine.start == "a" and desk.bench().machine.rules.size == 1
+  expect read_file().starts_with("start a\n")
+}
+
+test "switching the only rule off and on again leaves the start state as it was" {
+  var desk = Desk.open("# rule a 1 -> 1 R accept\n")
+  desk.press("\ta1 -> accept\r")
+  write_file(read_file().replace("# ", ""))
+  expect desk.press("r").contains("1 of 1 pass")
 }
