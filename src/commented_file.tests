@@ -1,8 +1,10 @@
 // A student whose file has comments works at the bench, with an editor beside it.
+import random
 import system { FakeDisk }
 import extra/term_ui as ui
 import ./bench { Bench }
-import ./student { clear_line, down, increment, up }
+import ./bench_text { parse }
+import ./student { clear_line, down, escape, increment, up }
 import ./workspace { Workspace }
 
 with Fs, Disk, FileInfo, FileControl = FakeDisk.new()
@@ -198,4 +200,33 @@ test "switching the only rule off and on again leaves the start state as it was"
   desk.press("\ta1 -> accept\r")
   write_file(read_file().replace("# ", ""))
   expect desk.press("r").contains("1 of 1 pass")
+}
+
+fn is_start_line(line: Str) -> Bool { line.words().first() == "start" }
+
+fn has_start_line(file: Str) -> Bool { file.lines().any(line => is_start_line(line)) }
+
+fn without_start_line(file: Str) -> Text {
+  file.lines().filter(line => not is_start_line(line)).join("\n") + "\n"
+}
+
+test "a saved file opens as the bench, and only gains a start line if it needs one" {
+  run_as_written()
+  var rng = random.new(u64(each(0..100)))
+  var desk = Desk.open(["", "# start b\n", "rule b 1 -> 1 R a\nrule a 1 -> 1 R b\n"][rng.below(3)])
+  for _ in 0..12 {
+    state = ["a", "b", "start"][rng.below(3)]
+    if rng.below(3) == 0 {
+      // An editor adds the line or takes it away. If that changes the bench, it has to be loaded.
+      write_file(["", "", " start\t{state}\n"][rng.below(3)] + without_start_line(read_file()))
+      if parse(read_file()) != desk.bench() or rng.below(2) == 0 { desk.press("r") }
+    }
+
+    had_line = has_start_line(read_file())
+    rule = "{clear_line}{state} {rng.below(2)} -> 1 R a\r{escape}"
+    desk.press(["a{rule}", "\r{rule}", "d", "{down}s", "{up}s", "uy"][rng.below(6)])
+    needs_line = parse(without_start_line(read_file())) != desk.bench()
+    expect parse(read_file()) == desk.bench()
+    expect has_start_line(read_file()) == (had_line or needs_line)
+  }
 }
