@@ -19,6 +19,7 @@
 13. I never see a count or a counterexample left over from an earlier machine, limit, goal or set of tapes.
 14. A comment never changes what my machine does, or any verdict, count or list.
 15. Every file that opened before there were comments still opens, and means the same.
+16. A saved file opens as the bench that I had, with the same start state.
 
 ## Other rules that a user would notice
 - A machine that stops, or is shown to be endless, on the last step that the limit allows isn't undecided.
@@ -34,6 +35,7 @@
 - A rule that an undecided example would only apply after the step limit is listed as unused, and is yellow in the table. So while any example is undecided, a list that isn't empty is titled "Unused within the limit", and the help says why.
 - The strip leaves out steps and cells when a run has more than it has room for. If the head's cell is left out, the head takes the place of the nearest one on its left. The stacked tapes leave out no steps.
 - A save writes the whole file in the standard layout. An unknown line, or a second `start`, `limit`, `tapes` or rule for one place, is refused. With no `start`, the first rule's state is the start.
+- A save adds a `start` line to a file that has none only if the file would otherwise open with another start state. That goes for a file that's empty or has only comments too. Once the line is there it stays, even after an undo. A new file gets one, and a file that has gone is written again as it was last seen.
 - Comments count in a bad line's number, and the message for an unknown line says that a comment begins with `#`. A file with nothing but comments opens as a new bench.
 - A save keeps every comment as it was written, though not the empty lines around it. The file's opening block of comments stays at the top, and those that end it stay at the end. Any other goes with the line below it, or with the line just above it if an empty line follows. If that line is deleted, the comment stays where it was.
 - Only an editor adds, changes or removes a comment. A save takes the comments that the file has at that moment, with no need for `r`, and undo leaves them alone. If the file is gone, it takes those that were last seen.

@@ -25,6 +25,8 @@ pub type BenchFile {
   // These are kept as an editor last left them, so that undoing a deletion puts the line back
   // beside its comment.
   comments: Frozen<Comments>,
+  // Whether the file had a `start` line when it was last seen. A new file gets one.
+  keeps_start: Bool,
 }
 
 // A missing file counts as a new bench, and isn't created until there's something to save.
@@ -40,7 +42,8 @@ pub fn BenchFile.open(take path: Path) -> BenchFile {
     fail FileProblem { message: "line {bad.number}: {bad.message}" }
   }
 
-  BenchFile { path, presence, saved, comments: Frozen.of(Comments.of(text)) }
+  keeps_start = presence is :unneeded or bench_text.has_start_line(text)
+  BenchFile { path, presence, saved, comments: Frozen.of(Comments.of(text)), keeps_start }
 }
 
 // Returns false if there's no file, and then keeps what was last seen of it.
@@ -60,7 +63,7 @@ pub fn BenchFile.is_saved(self, bench: Bench) -> Bool {
 }
 
 pub fn BenchFile.text_for(self, bench: Bench) -> Text {
-  @comments.added_to(bench_text.format(bench))
+  @comments.added_to(bench_text.format(bench, @keeps_start))
 }
 
 // Refuses to replace a bench that this program hasn't seen, and keeps the file's comments.
@@ -76,6 +79,7 @@ pub fn BenchFile.save(edit self, bench: Bench) {
     if contents is some(bytes) and bytes != @text_for(@saved) {
       if bytes.utf8() is some(text) and holds_one_of(text, known) {
         @comments = Frozen.of(Comments.of(text))
+        @keeps_start = bench_text.has_start_line(text)
       } else {
         fail FileProblem { message: "the file was changed elsewhere" }
       }
@@ -88,6 +92,7 @@ pub fn BenchFile.save(edit self, bench: Bench) {
   }
 
   @presence = :expected
+  @keeps_start = @keeps_start or bench_text.needs_start_line(bench)
   @saved = bench
   @in_doubt.clear()
 }

@@ -118,7 +118,7 @@ test "a file that has gone is written again with the comments that were last see
   file.save(limited_to(1))
   io.remove("a.tm")
   file.save(limited_to(2))
-  expect Fs.files["a.tm"] == "# Ada Lovelace\nstart start\nlimit 2\n\n\n"
+  expect Fs.files["a.tm"] == "# Ada Lovelace\nlimit 2\n\n\n"
 }
 
 test "comments survive a failing disk and a power cut" {
@@ -140,7 +140,7 @@ test "a comment that's added while a save is under way is kept" {
     only: [],
     () => tasks.all(
       () => try_save(file, limited_to(1)),
-      () => io.update("a.tm", had => concat(["# Ada\n", had else []])),
+      () => io.update("a.tm", had => concat(["# Ada\n", had else "start start\n".bytes])),
     ),
   )
 

@@ -1,6 +1,6 @@
 // A bench as the text of its file, which has a line for each setting, rule, example and goal.
 import ./bench { Bench }
-import ./machine { State }
+import ./machine { Machine, State }
 import ./notation { Mistake }
 import ./outcome { StepLimit }
 
@@ -13,8 +13,23 @@ const indent = ascii_set(" \t")
 // Only a whole line can be a comment, since `#` is also a symbol.
 pub fn is_comment(line: Str) -> Bool { line.get(line.skip(0, indent)) is some('#') }
 
-pub fn format(bench: Bench) -> Text {
-  var text = "start {bench.machine.start}\nlimit {bench.step_limit}\n\n"
+pub fn has_start_line(text: Str) -> Bool {
+  lines(text).any(line => line.words().first() == "start")
+}
+
+// With no `start` line, the machine starts in the state of the first rule.
+fn implied_start(machine: Machine) -> State {
+  machine.rules.first()?.state else Bench.new().machine.start
+}
+
+pub fn needs_start_line(bench: Bench) -> Bool {
+  bench.machine.start != implied_start(bench.machine)
+}
+
+pub fn format(bench: Bench, keeps_start: Bool = true) -> Text {
+  var text = ""
+  if keeps_start or needs_start_line(bench) { text.add("start {bench.machine.start}\n") }
+  text.add("limit {bench.step_limit}\n\n")
   for rule in bench.machine.rules { text.add("rule {notation.rule_text(rule)}\n") }
   text.add("\n")
   for example in bench.examples { text.add("example {notation.example_text(example)}\n") }
@@ -24,7 +39,6 @@ pub fn format(bench: Bench) -> Text {
   text
 }
 
-// With no `start` line, the machine starts in the state of the first rule.
 pub fn parse(text: Str) -> Bench {
   var draft = Draft { bench: Bench.new() }
   for index, line in lines(text) {
@@ -34,10 +48,7 @@ pub fn parse(text: Str) -> Bench {
   }
 
   var bench = take draft.bench
-  if (draft.start else bench.machine.rules.first()?.state) is some(start) {
-    bench.machine.start = start
-  }
-
+  bench.machine.start = draft.start else implied_start(bench.machine)
   if draft.limit is some(limit) { bench.step_limit = limit }
   bench
 }

@@ -16,8 +16,9 @@ test "a bench reads back the same" (seed: u64, stop: Stop, step_limit: StepLimit
   setup = random_setup(seed)
   input = setup.input + ['#']
   examples: List<Example> = [Example { input, expected: :stops(stop, input) }]
-  bench = Bench { machine: setup.machine, examples, step_limit }
-  expect parse(format(bench)) == bench
+  var bench = Bench { machine: setup.machine, examples, step_limit }
+  bench.machine.start = each("a", "b", "start")
+  expect parse(format(bench, keeps_start: each(true, false))) == bench
 }
 
 test "whatever a prompt accepts can be saved and read back" (name: Text, symbol: Char, tape: Text) {

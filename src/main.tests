@@ -85,7 +85,8 @@ test "comments count as lines, and only a whole line that begins with # is one" 
 }
 
 const first_rule = "\r1 R halt\r"
-const first_file = "start start\nlimit 10000\n\nrule start _ -> 1 R halt\n\n"
+const first_lines = "limit 10000\n\nrule start _ -> 1 R halt\n\n"
+const first_file = "start start\n" + first_lines
 
 fn saved() -> Text { (Fs.files.get("bench.tm") else return "").utf8_lossy() }
 
@@ -130,17 +131,17 @@ test "unsaved work is printed with the comments, which can't control the termina
   Fs.free_bytes = 0
   Stdin.after(1s, first_rule)
   Stdin.after(2s, each("q", "rq"))
-  expect main() == 1 and Stdout.out.contains("\t# Zoë → 繰り\u{fffd}[2J\n" + first_file)
+  expect main() == 1 and Stdout.out.contains("\t# Zoë → 繰り\u{fffd}[2J\n" + first_lines)
 }
 
 test "a comment that's added during a sitting is still there after the last edit" {
   Stdin.after(3s, first_rule + "q")
   expect main_with(() => Fs.files["bench.tm"] = copy "# Ada".bytes) == 0
-  expect saved() == "# Ada\n" + first_file
+  expect saved() == "# Ada\n" + first_lines
 }
 
 test "after a change elsewhere, r takes that version, and then u and y take the student's own" {
-  (keys, code, kept) = each(("q", 1, "limit 7"), ("rq", 1, "limit 7"), ("ruyq", 0, first_file))
+  (keys, code, kept) = each(("q", 1, "limit 7"), ("rq", 1, "limit 7"), ("ruyq", 0, first_lines))
   Stdin.after(3s, first_rule)
   Stdin.after(4s, keys)
   expect main_with(() => Fs.files["bench.tm"] = copy "limit 7".bytes) == code
