@@ -144,6 +144,58 @@ test "a goal takes its comment with it when it moves up" {
   expect read_file() == balanced.replace(goals, second + first)
 }
 
+test "a goal keeps its comment when it's moved and then edited" {
+  var desk = Desk.open("""
+    # Ada
+    start s
+    # the rest
+    goal $w -> reject
+    # balanced
+    goal a^n b^m -> accept
+    """)
+  desk.press("g{down}k")
+  desk.press("e{clear_line}a^n b^n -> accept\r")
+  expect read_file()
+    .ends_with("# balanced\ngoal a^n b^n -> accept\n# the rest\ngoal $w -> reject\n")
+}
+
+test "an example keeps its comment when it's edited after the one above was deleted" {
+  examples = "# zero\nexample 0 -> halt\n# one\nexample 1 -> halt\n# two\nexample 10 -> halt\n"
+  var desk = Desk.open("# Ada\nstart s\n" + examples)
+  desk.press("\td")
+  desk.press("e{clear_line}01 -> halt\r")
+  expect read_file().ends_with("# zero\n# one\nexample 01 -> halt\n# two\nexample 10 -> halt\n")
+  desk.press("uu")
+  expect read_file().ends_with(examples)
+}
+
+test "a rule takes its comment to another state or symbol" {
+  rule = each("right 2 -> 2 R right", "other 0 -> 0 R right")
+  file = increment.replace("rule right 0", "# skip zeros\nrule right 0")
+  var desk = Desk.open(file)
+  desk.press("\r{clear_line}{rule}\r")
+  expect read_file().contains("# skip zeros\nrule {rule}\n")
+  desk.press("u")
+  expect read_file() == file
+}
+
+test "a comment that's tied to the line above keeps its empty line, and so its place" {
+  var desk = Desk.open("start s\ngoal a -> accept\n# about a\n\ngoal b -> reject\n")
+  desk.press("l{clear_line}50\r")
+  expect read_file().ends_with("goal a -> accept\n# about a\n\ngoal b -> reject\n")
+  desk = Desk.open(read_file())
+  desk.press("g{down}k")
+  expect read_file().ends_with("goal b -> reject\ngoal a -> accept\n# about a\n\n")
+}
+
+test "a comment on a new line stays where it was when adding that line is undone" {
+  var desk = Desk.open("start s\ngoal a -> accept\ngoal b -> accept\n")
+  desk.press("gac -> accept\r")
+  write_file(read_file().replace("goal c", "# about c\ngoal c"))
+  desk.press(each("", "r") + "uk")
+  expect read_file().ends_with("goal b -> accept\ngoal a -> accept\n# about c\n")
+}
+
 test "a save and an undo keep the comments as an editor left them, with or without a reload" {
   heading = each("# Ada\n# Exercise 3\n", "# Exercise 4\n", "")
   var desk = Desk.open("# Exercise 3\n" + increment)
