@@ -8,15 +8,17 @@ import ./prompt { Prompt, Topic }
 import ./replay { Replay }
 import ./report { Report, Slot }
 import ./trial { Plan, Trial, is_trial_of }
+import ./version { Version }
 
 // Is given each changed bench, before its examples are run.
 pub port Saving {
-  save(bench: Bench) keeps within forever
+  save(version: Version) keeps within forever
 }
 
 pub type App {
   // The whole App is copied for each key, and a report can be large.
   pub readonly report: Frozen<Report>,
+  pub readonly version: Frozen<Version>,
   pub readonly trial: Trial?,
   pub readonly past: List<Change> = [],
   pub selected: Selection = Selection {},
@@ -33,9 +35,12 @@ pub type App {
   // now.
   claim is_trial_of(@trial, @report.bench)
 
+  // The bench that's saved is the one on the screen.
+  claim @version.bench == @report.bench
+
 pub type Cause = student | reload
 
-pub data Change { before: Frozen<Bench>, cause: Cause }
+pub data Change { before: Frozen<Version>, cause: Cause }
 
 // Each is named after its control.
 pub type Panel = table | examples | missing | unused | goals | counterexamples
@@ -53,7 +58,11 @@ pub data Selection {
 }
 
 pub fn App.new(take bench: Bench) -> App {
-  App { trial: Trial.of(bench), report: Frozen.of(Report.of(bench)) }
+  App {
+    version: Frozen.of(Version.new(bench)),
+    trial: Trial.of(bench),
+    report: Frozen.of(Report.of(bench)),
+  }
 }
 
 // The cursor stops at the edges of the table.
@@ -85,19 +94,18 @@ spec fn App.replay_follows(self, before: App) -> Bool {
 }
 
 // Every edit goes through here, so that it's saved and tested at once, and can be undone.
-pub fn App.change(edit self, cause: Cause = :student, edit_bench: fn(edit Bench)) {
-  claim if @report.bench == old @report.bench {
+pub fn App.change(edit self, cause: Cause = :student, edit_version: fn(edit Version)) {
+  claim if @version == old @version {
     identical(self, old self)
   } else {
-    @replay_follows(old self)
-      and @past == old @past + [Change { before: Frozen.of(old @report.bench), cause }]
+    @replay_follows(old self) and @past == old @past + [Change { before: old @version, cause }]
   }
 
-  var bench = @report.bench
-  edit_bench(edit bench)
-  if bench == @report.bench { return }
-  @past.push(Change { before: Frozen.of(@report.bench), cause })
-  @retest(bench)
+  var version = @version.value
+  edit_version(edit version)
+  if version == @version.value { return }
+  @past.push(Change { before: @version, cause })
+  @retest(version)
 }
 
 // Undoing a reload overwrites what an editor wrote, and there's no way back.
@@ -107,25 +115,28 @@ pub fn App.undo_or_ask(edit self) {
 
 pub fn App.undo(edit self) {
   claim if (old @past).last() is some(change) {
-    @report.bench == change.before.value
+    @report.bench == change.before.bench
       and @past + [change] == old @past
       and @replay_follows(old self)
   } else {
     identical(self, old self)
   }
 
-  if @past.pop() is some(change) { @retest(change.before.value) }
+  if @past.pop() is some(change) { @retest(change.before.with_rest_of(@version.value)) }
 }
 
-fn App.retest(edit self, take bench: Bench) {
-  claim @report.bench == bench and @past == old @past and @replay_follows(old self)
-  claim if is_trial_of(old @trial, bench) { identical(@trial, old @trial) }
+fn App.retest(edit self, take version: Version) {
+  claim @version.value == version and @past == old @past and @replay_follows(old self)
+  claim if is_trial_of(old @trial, version.bench) { identical(@trial, old @trial) }
 
   // Running the examples can take longer than the program has left after a signal.
-  claim before Report.revised(_, revised) { Saving.save(revised) called }
+  claim before Report.revised(_, revised) {
+    Saving.save(version) called and revised == version.bench
+  }
 
   // Nor may a signal cancel the save.
-  _ = as_cleanup(() => Saving.save(bench))
+  _ = as_cleanup(() => Saving.save(version))
+  bench = version.bench
   slot = @cursor()
   if bench.examples != @report.bench.examples { @replay = none }
   if Plan.of(bench) != Plan.of(@report.bench) {
@@ -134,6 +145,7 @@ fn App.retest(edit self, take bench: Bench) {
   }
 
   @report = Frozen.of(@report.revised(bench))
+  @version = Frozen.of(version)
   @put_cursor(slot)
   if edit @replay is some(replay) {
     step = replay.run.steps()
@@ -156,7 +168,7 @@ pub fn App.try_next_tape(edit self) {
 
 pub fn App.open_counterexample(edit self, example: Example) {
   index = @report.bench.examples.find(example) else @report.bench.examples.size
-  if index == @report.bench.examples.size { @change(bench => bench.examples.push(example)) }
+  if index == @report.bench.examples.size { @change(version => version.put_example(none, example)) }
   @selected.example = index
   @open_example(index)
 }
@@ -174,22 +186,24 @@ pub fn App.remove_rule(edit self, slot: Slot) {
     @has_rule(rule) == ((old self).has_rule(rule) and Slot.of(rule) != slot)
   }
 
-  @change(bench => bench.machine.remove(slot.state, slot.symbol))
+  @change(version => version.remove_rule(slot))
 }
 
-pub fn App.remove_example(edit self, index: Size) { @change(bench => bench.examples.remove(index)) }
+pub fn App.remove_example(edit self, index: Size) {
+  @change(version => version.remove_example(index))
+}
 
-pub fn App.remove_goal(edit self, index: Size) { @change(bench => bench.goals.remove(index)) }
+pub fn App.remove_goal(edit self, index: Size) { @change(version => version.remove_goal(index)) }
 
 pub fn App.move_goal_up(edit self, index: Size) {
   if index == 0 { return }
-  @change(bench => bench.goals.swap(index - 1, index))
+  @change(version => version.swap_goals(index - 1, index))
   @selected.goal = index - 1
 }
 
 pub fn App.start_at_cursor(edit self) {
   state = @cursor().state
-  @change(bench => bench.machine.start = state)
+  @change(version => version.set_start(state))
 }
 
 pub fn App.ask(edit self, take topic: Topic) {
@@ -210,11 +224,11 @@ fn App.apply(edit self, answer: Prompt) {
     :goal(index) => @put_goal(index, notation.parse_goal(answer.text))
     :tapes => {
       tapes = notation.parse_tape_set(answer.text)
-      @change(bench => bench.tapes = tapes)
+      @change(version => version.set_tapes(tapes))
     }
     :step_limit => {
       limit = notation.parse_step_limit(answer.text)
-      @change(bench => bench.step_limit = limit)
+      @change(version => version.set_step_limit(limit))
     }
   }
 }
@@ -238,29 +252,16 @@ fn App.put_rule(edit self, edited: Slot?, rule: Rule) {
     fail Mistake { message: "There's already a rule for {slot.state} {slot.symbol}." }
   }
 
-  @change(bench => {
-    if edited is some(vacated) and vacated != slot {
-      bench.machine.remove(vacated.state, vacated.symbol)
-    }
-
-    bench.machine.set(rule)
-  })
-
+  @change(version => version.put_rule(edited, rule))
   @put_cursor(slot)
 }
 
 fn App.put_example(edit self, edited: Size?, example: Example) {
   @selected.example = edited else @report.bench.examples.size
-  @change(bench => match edited {
-    some(index) => bench.examples[index] = example
-    none => bench.examples.push(example)
-  })
+  @change(version => version.put_example(edited, example))
 }
 
 fn App.put_goal(edit self, edited: Size?, goal: Goal) {
   @selected.goal = edited else @report.bench.goals.size
-  @change(bench => match edited {
-    some(index) => bench.goals[index] = goal
-    none => bench.goals.push(goal)
-  })
+  @change(version => version.put_goal(edited, goal))
 }

@@ -82,3 +82,12 @@ test "a list's keys act on its selected row, and on no other" {
   student.press(keys)
   expect student.app.report.bench == bench_text.parse(edited)
 }
+
+test "moving a goal above its twin is an edit, since they may have different comments" {
+  var student = Student.new("goal a -> halt\ngoal a -> halt")
+  before = student.app.version
+  student.press("g{down}k")
+  expect student.app.version != before and student.app.version.bench == before.bench
+  student.press("u")
+  expect student.app.version == before
+}

@@ -2,8 +2,8 @@
 import extra/term_ui as ui
 import extra/tui { Frame }
 import ./app { App, Saving }
-import ./bench { Bench }
 import ./bench_text
+import ./version { Version }
 import ./view
 
 pub const up = "\x1b[A"
@@ -31,7 +31,7 @@ pub const palindrome_goals = """
 pub data Unsaved {}
 
 pub Unsaved is Saving {
-  fn save(self, _bench: Bench) -> Saving.save { :ok }
+  fn save(self, _version: Version) -> Saving.save { :ok }
 }
 
 pub data Student { app: App, session: ui.Session }

@@ -7,6 +7,7 @@ import ./bench_file { BenchFile, FileProblem }
 import ./look
 import ./report { Report }
 import ./room { min_panel_rows }
+import ./version { Version }
 import ./view
 
 const retry_delay = 5s
@@ -39,10 +40,10 @@ fn Saver.try_to_save(edit self, bench: Bench) {
 }
 
 Saver is Saving {
-  fn save(edit self, bench: Bench) -> Saving.save {
-    claim BenchFile.save(_, bench) called
+  fn save(edit self, version: Version) -> Saving.save {
+    claim BenchFile.save(_, version.bench) called
 
-    @try_to_save(bench)
+    @try_to_save(version.bench)
     :ok
   }
 }
@@ -150,5 +151,8 @@ fn Workspace.reload(edit self) {
   }
 
   loaded = copy @saver.file.saved
-  with Saving = edit @saver { @app.change(:reload, bench => bench = loaded) }
+  if loaded == @app.report.bench { return }
+  with Saving = edit @saver {
+    @app.change(:reload, version => version = version.rewritten(loaded))
+  }
 }

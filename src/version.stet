@@ -1,0 +1,124 @@
+// A bench, and which of its lines is which. Every edit says what it does to them, so that a comment
+// can follow its line without a guess.
+import ./bench { Bench }
+import ./example { Example }
+import ./goal { Goal }
+import ./machine { Rule, State }
+import ./notation
+import ./order { Order }
+import ./outcome { StepLimit }
+import ./report { Slot }
+import ./tape_set { TapeSet }
+
+pub type Version { pub readonly bench: Bench, rules: Order, examples: Order, goals: Order }
+  // No edit adds or removes a line without its number.
+  claim @rules.present.size == @bench.machine.rules.size
+  claim @examples.present.size == @bench.examples.size
+  claim @goals.present.size == @bench.goals.size
+
+pub Version is Equal
+
+pub fn Version.new(take bench: Bench) -> Version {
+  claim result.bench == bench
+
+  Version {
+    rules: Order.new(bench.machine.rules.size),
+    examples: Order.new(bench.examples.size),
+    goals: Order.new(bench.goals.size),
+    bench,
+  }
+}
+
+pub fn Version.set_start(edit self, state: State) { @bench.machine.start = state }
+
+pub fn Version.set_step_limit(edit self, limit: StepLimit) { @bench.step_limit = limit }
+
+pub fn Version.set_tapes(edit self, tapes: TapeSet) { @bench.tapes = tapes }
+
+// A rule that's moved from the slot `edited` to an empty one becomes the last, and is still the
+// same line.
+pub fn Version.put_rule(edit self, edited: Slot?, rule: Rule) {
+  if @bench.machine.find(rule.state, rule.reads) is none {
+    if edited is some(slot) and @bench.machine.find(slot.state, slot.symbol) is some(index) {
+      @bench.machine.remove(slot.state, slot.symbol)
+      @rules.move_to_end(index)
+    } else {
+      @rules.add()
+    }
+  }
+
+  @bench.machine.set(rule)
+}
+
+pub fn Version.remove_rule(edit self, slot: Slot) {
+  index = @bench.machine.find(slot.state, slot.symbol) else return
+  @bench.machine.remove(slot.state, slot.symbol)
+  @rules.remove(index)
+}
+
+pub fn Version.put_example(edit self, edited: Size?, example: Example) {
+  if edited is some(index) {
+    @bench.examples[index] = example
+  } else {
+    @bench.examples.push(example)
+    @examples.add()
+  }
+}
+
+pub fn Version.remove_example(edit self, index: Size) {
+  @bench.examples.remove(index)
+  @examples.remove(index)
+}
+
+pub fn Version.put_goal(edit self, edited: Size?, goal: Goal) {
+  if edited is some(index) {
+    @bench.goals[index] = goal
+  } else {
+    @bench.goals.push(goal)
+    @goals.add()
+  }
+}
+
+pub fn Version.remove_goal(edit self, index: Size) {
+  @bench.goals.remove(index)
+  @goals.remove(index)
+}
+
+pub fn Version.swap_goals(edit self, one: Size, other: Size) {
+  @bench.goals.swap(one, other)
+  @goals.swap(one, other)
+}
+
+// The same version, with a place for each line that only `other` has had.
+pub fn Version.with_rest_of(self, other: Version) -> Version {
+  claim result.bench == @bench
+
+  Version {
+    bench: @bench,
+    rules: @rules.with_rest_of(other.rules),
+    examples: @examples.with_rest_of(other.examples),
+    goals: @goals.with_rest_of(other.goals),
+  }
+}
+
+// An editor has turned this version into `bench`.
+pub fn Version.rewritten(self, bench: Bench) -> Version {
+  claim result.bench == bench
+
+  Version {
+    bench,
+    rules: @rules.rewritten(rule_texts(@bench), rule_texts(bench)),
+    examples: @examples.rewritten(example_texts(@bench), example_texts(bench)),
+    goals: @goals.rewritten(goal_texts(@bench), goal_texts(bench)),
+  }
+}
+
+fn rule_texts(bench: Bench) -> List<Text> {
+  bench.machine.rules.map(rule => notation.rule_text(rule))
+}
+
+fn example_texts(bench: Bench) -> List<Text> {
+  bench.examples.map(example => notation.example_text(example))
+}
+
+fn goal_texts(bench: Bench) -> List<Text> { bench.goals.map(goal => notation.goal_text(goal)) }
