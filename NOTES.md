@@ -1,7 +1,7 @@
 # Notes
 
 ## Open questions
-- The ticket for comments doesn't say what a save does with them. Dropping them would break rule 7, so a save keeps them. Are the places that it gives them, below, the ones that you want?
+None.
 
 ## Rules that must always hold
 1. My machine does exactly what my table says, one rule for each step.
@@ -10,7 +10,7 @@
 4. Rewinding restores the tape, the head and the state exactly.
 5. An example passes only when its run ends the way that I said it would.
 6. The lists of missing and unused rules leave none out, and name none wrongly or twice.
-7. My work is never lost silently, and a file that the bench can't read is never overwritten.
+7. Nothing that I wrote, in the bench or in my editor, is lost silently, and a file that the bench can't read is never overwritten.
 8. In a window of at least 60 by 10, the panel with the focus shows its selected row, and no warning is dropped to make room.
 9. `d` never deletes a rule, an example or a goal that I can't see.
 10. A list titled "Unused rules" never has a rule that one of my examples would apply, however long it ran.
@@ -20,6 +20,7 @@
 14. A comment never changes what my machine does, or any verdict, count or list.
 15. Every file that opened before there were comments still opens, and means the same.
 16. A saved file opens as the bench that I had, with the same start state.
+17. Editing a line never parts it from its comment.
 
 ## Other rules that a user would notice
 - A machine that stops, or is shown to be endless, on the last step that the limit allows isn't undecided.
@@ -37,7 +38,9 @@
 - A save writes the whole file in the standard layout. An unknown line, or a second `start`, `limit`, `tapes` or rule for one place, is refused. With no `start`, the first rule's state is the start.
 - A save adds a `start` line to a file that has none only if the file would otherwise open with another start state. That goes for a file that's empty or has only comments too. Once the line is there it stays, even after an undo. A new file gets one, and a file that has gone is written again as it was last seen.
 - Comments count in a bad line's number, and the message for an unknown line says that a comment begins with `#`. A file with nothing but comments opens as a new bench.
-- A save keeps every comment as it was written, though not the empty lines around it. The file's opening block of comments stays at the top, and those that end it stay at the end. Any other goes with the line below it, or with the line just above it if an empty line follows. If that line is deleted, the comment stays where it was.
+- A save keeps every comment as it was written. The file's opening block of comments stays at the top, and those that end it stay at the end. Any other goes with the line below it, or with the line just above it if an empty line follows. That empty line is kept, and the others around comments aren't.
+- A comment stays with its line through edits, moves and undos. A rule that's given another state or symbol becomes the last rule, and takes its comment along. Moving a goal above one that's just the same counts as an edit, since their comments may differ.
+- A deleted line's comment stays where it was, and undo puts the line back beside it. The bench forgets whose it was when it quits, when it loads a different bench, or when an editor changes that run of comments.
 - Only an editor adds, changes or removes a comment. A save takes the comments that the file has at that moment, with no need for `r`, and undo leaves them alone. If the file is gone, it takes those that were last seen.
 - If the file was changed elsewhere, in more than its comments and layout, edits aren't saved, and the screen says so. `r` loads that version, and undoing that puts the student's own back.
 - Undoing a reload asks first, in place of the list of keys. `y` goes ahead, Ctrl-C quits, and any other key or a paste only cancels. A click doesn't answer. The warnings are cut short if the question needs their rows. A reload that changed only comments or layout is nothing to undo.

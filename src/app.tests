@@ -1,5 +1,5 @@
 import ./bench_text
-import ./student { Student, clear_line, down, escape, increment, right }
+import ./student { Student, Unsaved, clear_line, down, escape, increment, right }
 
 test "a machine and its examples can be written from nothing" {
   var student = Student.new("")
@@ -63,7 +63,10 @@ test "no keys or clicks break the screen, and undo leads back to the start" (cho
   }
 
   _ = student.frame()
-  while not student.app.past.is_empty() { student.app.undo() }
+  while not student.app.past.is_empty() {
+    with Saving = Unsaved {} { student.app.undo() }
+  }
+
   expect student.app.report.bench == before
 }
 

@@ -4,6 +4,7 @@ import io
 import ./bench { Bench }
 import ./bench_text { BadLine }
 import ./comments { Comments }
+import ./version { Version }
 
 // The screen is frozen while a save waits for its turn.
 const save_wait = 2s
@@ -18,10 +19,10 @@ pub type Presence =
 pub type BenchFile {
   path: Path,
   pub readonly presence: Presence,
-  // The bench that the file held when it was last read or written.
-  pub readonly saved: Bench,
+  // What the file held when it was last read or written.
+  pub readonly saved: Version,
   // A save can fail after it has replaced the file, so the file may hold one of these instead.
-  in_doubt: List<Bench> = [],
+  in_doubt: List<Version> = [],
   // These are kept as an editor last left them, so that undoing a deletion puts the line back
   // beside its comment.
   comments: Frozen<Comments>,
@@ -31,77 +32,103 @@ pub type BenchFile {
 
 // A missing file counts as a new bench, and isn't created until there's something to save.
 pub fn BenchFile.open(take path: Path) -> BenchFile {
-  var presence = Presence.expected
-  text = io.read_text(path) catch e {
-    if e.reason is not :missing { fail FileProblem { message: "{e.unquoted()}" } }
-    presence = :unneeded
-    ""
+  found = read_text(path)
+  text = found else ""
+  saved = Version.new(parse(text))
+  BenchFile {
+    path,
+    presence: if found is none { :unneeded } else { :expected },
+    comments: Frozen.of(Comments.of(text, saved)),
+    saved,
+    keeps_start: found is none or bench_text.has_start_line(text),
   }
+}
 
-  saved = bench_text.parse(text) catch bad {
+// Returns none if the file is missing.
+fn read_text(path: Path) -> Text? {
+  io.read_text(path) catch e {
+    if e.reason is not :missing { fail FileProblem { message: "{e.unquoted()}" } }
+    return none
+  }
+}
+
+fn parse(text: Str) -> Bench {
+  bench_text.parse(text) catch bad {
     fail FileProblem { message: "line {bad.number}: {bad.message}" }
   }
-
-  keeps_start = presence is :unneeded or bench_text.has_start_line(text)
-  BenchFile { path, presence, saved, comments: Frozen.of(Comments.of(text)), keeps_start }
 }
 
-// Returns false if there's no file, and then keeps what was last seen of it.
-pub fn BenchFile.reload(edit self) -> Bool {
-  file = BenchFile.open(@path)
-  if file.presence is :expected {
-    self = file
-    return true
+// Returns false if there's no file, and then keeps what was last seen of it. If the file has the
+// bench that's `shown`, that's the version that's saved.
+pub fn BenchFile.reload(edit self, shown: Version) -> Bool {
+  text = read_text(@path) else {
+    if @presence is :expected { @presence = :missing }
+    return false
   }
 
-  if @presence is :expected { @presence = :missing }
-  false
+  bench = parse(text)
+  if ([shown, @saved] + @in_doubt).first_where(version => version.bench == bench) is some(known) {
+    @saved = known.with_rest_of(shown)
+    @comments = Frozen.of(@comments.reread(text, @saved))
+  } else {
+    earlier = @saved.with_rest_of(shown)
+    @saved = earlier.rewritten(bench)
+    @comments = Frozen.of(Comments.of(text, @saved))
+  }
+
+  @presence = :expected
+  @keeps_start = bench_text.has_start_line(text)
+  @in_doubt.clear()
+  true
 }
 
-pub fn BenchFile.is_saved(self, bench: Bench) -> Bool {
-  bench == @saved and @in_doubt.is_empty() and @presence is not :missing
+pub fn BenchFile.is_saved(self, version: Version) -> Bool {
+  version.has_same_lines(@saved) and @in_doubt.is_empty() and @presence is not :missing
 }
 
-pub fn BenchFile.text_for(self, bench: Bench) -> Text {
-  @comments.added_to(bench_text.format(bench, @keeps_start))
+pub fn BenchFile.text_for(self, version: Version) -> Text {
+  @comments.text_for(version, @keeps_start)
 }
 
 // Refuses to replace a bench that this program hasn't seen, and keeps the file's comments.
-pub fn BenchFile.save(edit self, bench: Bench) {
-  claim @saved == if succeeds { bench } else { old @saved }
-  claim if succeeds { @is_saved(bench) }
+pub fn BenchFile.save(edit self, version: Version) {
+  claim @saved.bench == if succeeds { version.bench } else { old @saved.bench }
+  claim if succeeds { @is_saved(version) }
 
-  if @is_saved(bench) { return }
+  if @is_saved(version) { return }
   if @presence is :unneeded { @presence = :expected }
-  known = @in_doubt + [@saved, bench]
+  known = [@saved] + @in_doubt + [version]
   path = copy @path
   io.update(path, wait: save_wait, contents => {
     if contents is some(bytes) and bytes != @text_for(@saved) {
-      if bytes.utf8() is some(text) and holds_one_of(text, known) {
-        @comments = Frozen.of(Comments.of(text))
+      if bytes.utf8() is some(text) and @find_in(text, known) is some(index) {
+        @comments = Frozen.of(@comments.reread(text, known[index]))
         @keeps_start = bench_text.has_start_line(text)
       } else {
         fail FileProblem { message: "the file was changed elsewhere" }
       }
     }
 
-    @text_for(bench).into_bytes()
+    @text_for(version).into_bytes()
   }) catch io.Error(e) {
-    if may_hold(@path, bench) { @in_doubt.push_unique(bench) }
+    if may_hold(@path, version.bench) { @in_doubt.push_unique(version) }
     fail FileProblem { message: "{e.unquoted()}" }
   }
 
   @presence = :expected
-  @keeps_start = @keeps_start or bench_text.needs_start_line(bench)
-  @saved = bench
+  @keeps_start = @keeps_start or bench_text.needs_start_line(version.bench)
+  @saved = version
   @in_doubt.clear()
 }
 
-fn holds_one_of(text: Str, benches: [Bench]) -> Bool {
-  benches.has(bench_text.parse(text)) catch BadLine(_) { false }
+// Which of these versions a text holds. If some have the same bench, their comments may tell.
+fn BenchFile.find_in(self, text: Str, versions: [Version]) -> Size? {
+  bench = bench_text.parse(text) catch BadLine(_) { return none }
+  versions.find_where(version => version.bench == bench and @text_for(version) == text)
+    else versions.find_where(version => version.bench == bench)
 }
 
 // A file that can't be read just now might hold anything.
 fn may_hold(path: Path, bench: Bench) -> Bool {
-  (BenchFile.open(path).saved == bench) catch FileProblem(_) { true }
+  (parse(read_text(path) else "") == bench) catch FileProblem(_) { true }
 }

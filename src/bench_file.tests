@@ -5,16 +5,16 @@ import tasks
 
 with Fs, Disk, FileInfo, FileControl = FakeDisk.new()
 
-fn limited_to(steps: u8) -> Bench { Bench { ..Bench.new(), step_limit: Int(steps) } }
+fn limited_to(steps: u8) -> Version { Version.new(Bench { ..Bench.new(), step_limit: Int(steps) }) }
 
-fn try_save(take file: BenchFile, bench: Bench) -> Bool {
-  file.save(bench) catch FileProblem(_) { return false }
+fn try_save(take file: BenchFile, version: Version) -> Bool {
+  file.save(version) catch FileProblem(_) { return false }
   true
 }
 
 test "a missing file is created by the first change" {
   var file = BenchFile.open("a.tm")
-  file.save(Bench.new())
+  file.save(Version.new(Bench.new()))
   expect not Fs.files.has("a.tm")
   file.save(limited_to(5))
   expect BenchFile.open("a.tm").saved == limited_to(5)
@@ -57,7 +57,7 @@ test "a file that may not be read isn't taken for a new one" {
   file.save(limited_to(5))
   Fs.denied.push("a.tm")
   expect BenchFile.open("a.tm") fails FileProblem { .. }
-  expect file.reload() fails FileProblem { .. }
+  expect file.reload(limited_to(5)) fails FileProblem { .. }
   expect file.saved == limited_to(5)
 }
 
@@ -108,7 +108,7 @@ test "undoing an edit that never reached the file leaves nothing to save" {
   var file = BenchFile.open("a.tm")
   Fs.free_bytes = 0
   expect file.save(limited_to(2)) fails FileProblem { .. }
-  expect file.is_saved(Bench.new())
+  expect file.is_saved(Version.new(Bench.new()))
 }
 
 test "a file that has gone is written again with the comments that were last seen" {

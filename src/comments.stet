@@ -1,105 +1,117 @@
 // The comments in a bench's file, and where they go when it's written again. They're no part of a
 // Bench, so nothing that runs or judges a machine can see them, and undo can't lose one.
 import ./bench_text { is_comment }
+import ./version { LineId, Version }
 
-// Each run of comments is a Text, with a newline after each of its lines.
-pub type Comments { top: Text = "", entries: List<Entry> = [], bottom: Text = "" }
+// `version` has a place for every line that a comment goes with.
+pub type Comments { all: List<Comment>, version: Version }
 
-// A line that isn't a comment, and the comments that go with it.
-type Entry { line: Text, above: Text, below: Text = "" }
+data Comment { place: Place, text: Text }
 
-pub fn Comments.of(file: Str) -> Comments {
+type Place = top | above(LineId) | below(LineId) | bottom
+
+// `file` holds the bench of `version`.
+pub fn Comments.of(file: Str, version: Version) -> Comments {
+  Comments { all: read_comments(file, version), version }
+}
+
+fn read_comments(file: Str, version: Version) -> List<Comment> {
   lines = bench_text.lines(file)
-  var comments = Comments {}, run = "", follows_entry = false
-  if not lines.any(line => is_comment(line)) { return comments }
-
-  for line in lines {
-    if is_comment(line) {
-      run.add("{line}\n")
+  var comments = List<Comment>(), run = List<Str>(), previous: LineId? = none
+  var is_opening = true
+  for index, id in version.identify(lines) {
+    if is_comment(lines[index]) {
+      run.push(lines[index])
       continue
     }
 
-    if comments.entries.is_empty() and comments.top.is_empty() { swap(edit comments.top, edit run) }
-    words = line.words().list()
-    if not words.is_empty() {
-      comments.entries.push(Entry { line: words.join(" "), above: replace(edit run, "") })
-    } else if follows_entry {
-      comments.entries[comments.entries.size - 1].below = replace(edit run, "")
+    if place_of(is_opening and comments.is_empty(), previous, id) is some(place) {
+      comments.extend(run.map(text => Comment { place, text }))
+      run.clear()
     }
 
-    follows_entry = not words.is_empty()
+    previous = id
+    if id is not none { is_opening = false }
   }
 
-  if comments.entries.is_empty() { comments.top.add(run) } else { comments.bottom = run }
-  comments
+  comments + run.map(text => Comment { place: if is_opening { :top } else { :bottom }, text })
 }
 
-// `text` is a bench in the standard layout, and needn't be the one that the comments came with.
-pub fn Comments.added_to(self, text: Str) -> Text {
-  if @entries.is_empty() { return @top + text }
+// Where the comments between two lines belong. A line that's empty has no id.
+fn place_of(is_heading: Bool, previous: LineId?, next: LineId?) -> Place? {
+  if is_heading { return :top }
+  if next is some(id) { return :above(id) }
+  :below(try previous)
+}
 
-  lines = text.lines()
-  var before: List<Text> = List.filled(lines.size + 1, "")
-  for index, place in places(@entries, lines) {
-    before[place.start].add(@entries[index].above)
-    before[place.end].add(@entries[index].below)
+// Takes the comments that `file` has now. A deleted line's comment reads as a neighbor's, so each
+// run of comments that's still as it was written keeps the places that it had.
+pub fn Comments.reread(self, file: Str, version: Version) -> Comments {
+  whole = version.with_rest_of(@version)
+  written = @in_order(whole)
+  var meant = Map<Place, List<Comment>>()
+  for index, seen in read_comments(
+    @text_for(whole, keeps_start: bench_text.has_start_line(file)),
+    whole,
+  ) {
+    meant.get_or_insert(seen.place, []).push(written[index])
   }
 
-  var file = copy @top
-  for index, line in lines { file.add("{before[index]}{line}\n") }
-  file + before[lines.size] + @bottom
-}
-
-// The lines that an entry has become. There's one, or none if it was deleted.
-data Place { start: Size, end: Size }
-
-// An entry that's no longer there follows the previous one of its kind. If a new line of that kind
-// is in that place, it's taken to be the same entry, rewritten.
-fn places(entries: [Entry], lines: [Str]) -> List<Place> {
-  found = find_lines(entries, lines)
-  var taken = Set.of(found.filter_map(index => index))
-  var ends = Map<Text, Size>(), placed = List<Place>()
-  for index, entry in entries {
-    kind = kind_of(entry.line)
-    start = found[index]
-      else ends.get(kind)
-      else lines.find_where(line => kind_of(line) == kind)
-      else placed.last()?.end
-      else 0
-    has_line = found[index] is not none
-      or (start < lines.size and kind_of(lines[start]) == kind and not taken.has(start))
-    end = if has_line { start + 1 } else { start }
-    if has_line { taken.add(start) }
-    ends[kind] = end
-    placed.push(Place { start, end })
-  }
-
-  placed
-}
-
-// Gives each entry a line of its own, if there's one that's the same, or else one that's the same
-// up to its arrow.
-fn find_lines(entries: [Entry], lines: [Str]) -> List<Size?> {
-  var found: List<Size?> = List.filled(entries.size, none)
-  for is_exact in [true, false] {
-    taken = Set.of(found.filter_map(index => index))
-    var free = Map<Text, List<Size>>()
-    for index, line in reverse lines {
-      if not taken.has(index) { free.get_or_insert(key_of(line, is_exact), []).push(index) }
-    }
-
-    for index, entry in entries {
-      if found[index] is none and edit free.get(key_of(entry.line, is_exact)) is some(alike) {
-        found[index] = alike.pop()
+  var all = List<Comment>()
+  for place, run in read_comments(file, whole).group_by(comment => comment.place) {
+    all.extend(
+      if meant.get(place) is some(earlier) and text_of(earlier) == text_of(run) {
+        earlier
+      } else {
+        run
       }
-    }
+    )
   }
 
-  found
+  Comments { all, version: whole }
 }
 
-fn key_of(line: Str, is_exact: Bool) -> Str {
-  if is_exact { line } else { line.cut_text(" -> ").0 }
+fn Comments.in_order(self, version: Version) -> List<Comment> {
+  runs = @all.group_by(comment => comment.place)
+  var places: List<Place> = [:top]
+  for section in version.sections() {
+    for id in section { places.extend([:above(id), :below(id)]) }
+  }
+
+  (places + [:bottom]).flat_map(place => copy runs.get(place) else [])
 }
 
-fn kind_of(line: Str) -> Str { line.cut(' ').0 }
+fn text_of(comments: [Comment]) -> Text { comments.map(comment => "{comment.text}\n").join("") }
+
+// The bench in the standard layout, with these comments.
+pub fn Comments.text_for(self, version: Version, keeps_start: Bool) -> Text {
+  standard = bench_text.format(version.bench, keeps_start)
+  if @all.is_empty() { return standard }
+
+  runs = @all.group_by(comment => comment.place)
+  lines = standard.lines()
+  ids = version.identify(lines)
+  var file = text_of(runs.get(:top) else []), next: Size = 0
+  for section in version.with_rest_of(@version).sections() {
+    var text = ""
+    for id in section {
+      if runs.get(:above(id)) is some(run) { text.add(text_of(run)) }
+      if next < lines.size and ids[next] == id {
+        text.add("{lines[next]}\n")
+        next += 1
+      }
+
+      // The empty line is what ties these to the line above.
+      if runs.get(:below(id)) is some(run) { text.add("{text_of(run)}\n") }
+    }
+
+    if lines.get(next) == "" {
+      if not text.ends_with("\n\n") { text.add("\n") }
+      next += 1
+    }
+
+    file.add(text)
+  }
+
+  file + text_of(runs.get(:bottom) else [])
+}

@@ -3,8 +3,12 @@ import ./bench_text { format, parse }
 
 const samples = embed "../samples/"
 
-// What a save writes in place of `file`, once its bench has become `edited`.
-fn rewritten(file: Str, edited: Str) -> Text { Comments.of(file).added_to(format(parse(edited))) }
+// What a save writes when `file` has been loaded over `earlier`, and that's undone. It has to guess
+// which line is which.
+fn rewritten(file: Str, earlier: Str) -> Text {
+  version = Version.new(parse(earlier))
+  Comments.of(file, version.rewritten(parse(file))).text_for(version, keeps_start: true)
+}
 
 test "comments that were added anywhere in the standard layout are written back in place" {
   var rng = random.new(u64(each(0..50)))
@@ -56,17 +60,19 @@ test "a file with nothing but comments keeps them at the top" {
   expect rewritten("# Ada\n\n# To do", "limit 5") == "# Ada\n# To do\nstart start\nlimit 5\n\n\n"
 }
 
-// Spells out "A 1a 2r" as a comment and two examples: 1 -> accept, and 2 -> reject.
+// Spells out "A 1a 2r" as a comment and two examples: 1 -> accept, and 2 -> reject. A dash is an
+// empty line.
 fn examples_file(words: Str) -> Text {
   lines = words.words().map(word => match word.char_list() {
     [input, stop] => "example {input} -> {if stop == 'a' { "accept" } else { "reject" }}\n"
+    ['-'] => "\n"
     else => "# {word}\n"
   })
 
   "start s\nlimit 9\n\nrule s 1 -> 1 R s\n\n{lines.join("")}\ntapes 1 1\n"
 }
 
-test "a comment follows a line that's edited or moved, and stays when it's deleted" {
+test "undoing a reload puts a comment with the likeliest line, or leaves it where it was" {
   expected = each(
     "A 1r B 2r 3r C",  // Each result is changed.
     "A 4a B 5a 6a C",  // So is each tape.
@@ -75,7 +81,7 @@ test "a comment follows a line that's edited or moved, and stays when it's delet
     "A B 2r 3a C",
     "A 1a B 3a C",
     "A 1a B 2a C",
-    "A 1a B 2a 3a C 4a",
+    "A 1a B 2a 3a C - 4a",
     "4a A 1a B 2a 3a C",
   )
   edited = examples_file(expected)
@@ -108,12 +114,24 @@ fn random_file(edit rng: random.Rng) -> List<Text> {
   lines
 }
 
-test "whatever the bench becomes, each comment is kept once, and nothing else is added" {
+test "whatever the bench becomes, each comment is kept once, and only empty lines after them are added" {
   var rng = random.new(u64(each(0..2000)))
   file = random_file(edit rng)
   standard = format(parse(random_file(edit rng).join("\n")))
-  lines = Comments.of(file.join("\n")).added_to(standard).lines().map(line => copy line)
+  lines = rewritten(file.join("\n"), standard).lines().map(line => copy line)
   expect lines.filter(line => line.trim().starts_with("#")).sorted()
     == file.filter(line => line.trim().starts_with("#")).sorted()
-  expect lines.filter(line => not line.trim().starts_with("#")).join("\n") + "\n" == standard
+
+  expect lines.filter(line => is_entry(line))
+    == standard.lines().filter(line => is_entry(line)).map(line => copy line)
+
+  // Between two lines of the bench, the layout's own empty lines are all there, and any other
+  // follows a comment.
+  usual = standard.lines().split_where(line => is_entry(line)).map(gap => gap.size)
+  for index, gap in lines.split_where(line => is_entry(line)) {
+    added = gap.count(line => line.is_empty()) - usual[index]
+    expect 0 <= added <= gap.chunks_by(line => line.is_empty()).count(run => not run[0].is_empty())
+  }
 }
+
+fn is_entry(line: Str) -> Bool { not line.is_empty() and not line.trim().starts_with("#") }

@@ -1,6 +1,7 @@
 // A bench, and which of its lines is which. Every edit says what it does to them, so that a comment
 // can follow its line without a guess.
 import ./bench { Bench }
+import ./bench_text { is_comment }
 import ./example { Example }
 import ./goal { Goal }
 import ./machine { Rule, State }
@@ -17,6 +18,8 @@ pub type Version { pub readonly bench: Bench, rules: Order, examples: Order, goa
   claim @goals.present.size == @bench.goals.size
 
 pub Version is Equal
+
+pub type LineId = start | limit | rule(Size) | example(Size) | goal(Size) | tapes
 
 pub fn Version.new(take bench: Bench) -> Version {
   claim result.bench == bench
@@ -87,6 +90,45 @@ pub fn Version.remove_goal(edit self, index: Size) {
 pub fn Version.swap_goals(edit self, one: Size, other: Size) {
   @bench.goals.swap(one, other)
   @goals.swap(one, other)
+}
+
+// Says which line each is, in a file that holds this bench. A comment or an empty line is none.
+pub fn Version.identify(self, lines: [Str]) -> List<LineId?> {
+  var counts = Map<Text, Size>()
+  lines.map(line => {
+    kind = try line.words().first()
+    if is_comment(line) { return none }
+    index = counts.get(kind) else 0
+    counts[kind] = index + 1
+    match kind {
+      "start" => :start
+      "limit" => :limit
+      "rule" => :rule(@rules.present[index])
+      "example" => :example(@examples.present[index])
+      "goal" => :goal(@goals.present[index])
+      "tapes" => :tapes
+      else => panic("a bench's file has no other lines")
+    }
+  })
+}
+
+// Every line that has a place, whether or not it's there now. The standard layout has an empty line
+// between each section and the next.
+pub fn Version.sections(self) -> List<List<LineId>> {
+  [
+    [:start, :limit],
+    @rules.all.map(number => LineId.rule(number)),
+    @examples.all.map(number => LineId.example(number)),
+    @goals.all.map(number => LineId.goal(number)) + [:tapes],
+  ]
+}
+
+// The places of deleted lines don't count.
+pub fn Version.has_same_lines(self, other: Version) -> Bool {
+  @bench == other.bench
+    and @rules.present == other.rules.present
+    and @examples.present == other.examples.present
+    and @goals.present == other.goals.present
 }
 
 // The same version, with a place for each line that only `other` has had.

@@ -2,7 +2,6 @@
 import extra/term_ui as ui
 import extra/tui { Run }
 import ./app { App, Saving }
-import ./bench { Bench }
 import ./bench_file { BenchFile, FileProblem }
 import ./look
 import ./report { Report }
@@ -29,28 +28,28 @@ pub type Workspace {
 
 // A bench that a reload replaced before it was saved, until it's back on the screen. If its file
 // had gone, so had its comments, and it keeps the text that has them.
-data SetAside { bench: Bench, text: Text? }
+data SetAside { version: Frozen<Version>, text: Text? }
 
 // There's a problem for as long as an edit is waiting to be saved.
 type Saver { file: BenchFile, problem: Text? = none }
 
-fn Saver.try_to_save(edit self, bench: Bench) {
+fn Saver.try_to_save(edit self, version: Version) {
   @problem = none
-  @file.save(bench) catch e { @problem = e.message }
+  @file.save(version) catch e { @problem = e.message }
 }
 
 Saver is Saving {
   fn save(edit self, version: Version) -> Saving.save {
-    claim BenchFile.save(_, version.bench) called
+    claim BenchFile.save(_, version) called
 
-    @try_to_save(version.bench)
+    @try_to_save(version)
     :ok
   }
 }
 
 pub fn Workspace.open(take path: Path) -> Workspace {
   file = BenchFile.open(path)
-  Workspace { app: App.new(file.saved), saver: Saver { file } }
+  Workspace { app: App.new(file.saved.bench), saver: Saver { file } }
 }
 
 // The last try, on quitting. A file that's missing is only written again for an edit.
@@ -59,15 +58,15 @@ pub fn Workspace.save(edit self) {
     fail FileProblem { message: "the file is missing" }
   }
 
-  @saver.file.save(@app.report.bench)
+  @saver.file.save(@app.version.value)
 }
 
 fn Workspace.is_file_missing(self) -> Bool { @saver.file.presence is :missing }
 
-pub fn Workspace.text(self) -> Text { @saver.file.text_for(@app.report.bench) }
+pub fn Workspace.text(self) -> Text { @saver.file.text_for(@app.version.value) }
 
 pub fn Workspace.set_aside_texts(self) -> List<Text> {
-  @set_aside.map(work => work.text else @saver.file.text_for(work.bench))
+  @set_aside.map(work => work.text else @saver.file.text_for(work.version.value))
 }
 
 pub fn Workspace.show(edit self) {
@@ -78,9 +77,9 @@ pub fn Workspace.show(edit self) {
   ui.with_size((columns, rows) => {
     with Saving = edit @saver { view.show(edit @app) }
     if ui.is_pressed(:char('r')) { @reload() }
-    @set_aside.retain(work => work.bench != @app.report.bench)
+    @set_aside.retain(work => work.version.bench != @app.report.bench)
     if @saver.problem is not none and ui.every("save", retry_delay) {
-      @saver.try_to_save(@app.report.bench)
+      @saver.try_to_save(@app.version.value)
     }
 
     if @load_problem is some(problem) and ui.after(problem, warning_time) { @load_problem = none }
@@ -136,9 +135,9 @@ fn show_warnings(warnings: [Run], columns: Size, max_rows: Size) {
 
 // Loading is an edit like any other, so undo brings back whatever it replaced.
 fn Workspace.reload(edit self) {
-  was_saved = @saver.file.is_saved(@app.report.bench)
+  was_saved = @saver.file.is_saved(@app.version.value)
   text: Text? = if @is_file_missing() { @text() } else { none }
-  is_loaded = @saver.file.reload() catch problem {
+  is_loaded = @saver.file.reload(@app.version.value) catch problem {
     @load_problem = problem.message
     return
   }
@@ -147,12 +146,9 @@ fn Workspace.reload(edit self) {
   if not is_loaded { return }
   @saver.problem = none
   if not was_saved {
-    @set_aside.push(Frozen.of(SetAside { bench: @app.report.bench, text }))
+    @set_aside.push(Frozen.of(SetAside { version: @app.version, text }))
   }
 
   loaded = copy @saver.file.saved
-  if loaded == @app.report.bench { return }
-  with Saving = edit @saver {
-    @app.change(:reload, version => version = version.rewritten(loaded))
-  }
+  with Saving = edit @saver { @app.change(:reload, version => version = loaded) }
 }
