@@ -41,6 +41,13 @@ pub fn Version.set_tapes(edit self, tapes: TapeSet) { @bench.tapes = tapes }
 // A rule that's moved from the slot `edited` to an empty one becomes the last, and is still the
 // same line.
 pub fn Version.put_rule(edit self, edited: Slot?, rule: Rule) {
+  claim if edited == Slot.of(rule) or (old @bench.machine).find(rule.state, rule.reads) is none {
+    every other: Rule {
+      @bench.machine.rules.has(other)
+        == (other == rule or ((old @bench.machine.rules).has(other) and Slot.of(other) != edited))
+    }
+  }
+
   if @bench.machine.find(rule.state, rule.reads) is none {
     if edited is some(slot) and @bench.machine.find(slot.state, slot.symbol) is some(index) {
       @bench.machine.remove(slot.state, slot.symbol)
