@@ -48,24 +48,17 @@ fn place_of(is_heading: Bool, previous: LineId?, next: LineId?) -> Place? {
 // run of comments that's still as it was written keeps the places that it had.
 pub fn Comments.reread(self, file: Str, version: Version) -> Comments {
   whole = version.with_rest_of(@version)
-  written = @in_order(whole)
-  var meant = Map<Place, List<Comment>>()
-  for index, seen in read_comments(
-    @text_for(whole, keeps_start: bench_text.has_start_line(file)),
-    whole,
-  ) {
-    meant.get_or_insert(seen.place, []).push(written[index])
+  as_meant = @in_order(whole)
+  as_read = read_comments(@text_for(whole, bench_text.has_start_line(file)), whole)
+  var written = Map<Place, List<Comment>>()
+  for index, comment in as_read {
+    written.get_or_insert(comment.place, []).push(as_meant[index])
   }
 
   var all = List<Comment>()
   for place, run in read_comments(file, whole).group_by(comment => comment.place) {
-    all.extend(
-      if meant.get(place) is some(earlier) and text_of(earlier) == text_of(run) {
-        earlier
-      } else {
-        run
-      }
-    )
+    earlier = written.get(place) else []
+    all.extend(if text_of(earlier) == text_of(run) { earlier } else { run })
   }
 
   Comments { all, version: whole }

@@ -133,7 +133,7 @@ fn show_warnings(warnings: [Run], columns: Size, max_rows: Size) {
   }
 }
 
-// Loading is an edit like any other, so undo brings back whatever it replaced.
+// Loading is a change like any other, so undo brings back whatever it replaced.
 fn Workspace.reload(edit self) {
   was_saved = @saver.file.is_saved(@app.version.value)
   text: Text? = if @is_file_missing() { @text() } else { none }
