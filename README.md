@@ -31,9 +31,11 @@ One example fails. Press Tab, Down, Down and Enter to open it, and Left and Righ
 
 The overview and the goals work in a window as small as 60 by 10. A short one shows only the panel that has the focus, and `d` only deletes a row that you can see.
 
-Each edit is saved to the file, and `u` undoes it. To start from nothing, name a file that doesn't exist. samples/palindrome.tm has a bug to find, and samples/fates.tm has a busy beaver, a repeat, a march and a counter.
+Each edit is saved to the file at once, and `u` undoes it. `r` loads what you've written in an editor. Undoing that asks first, since the editor's version is then lost. To start from nothing, name a file that doesn't exist. samples/palindrome.tm has a bug to find, and samples/fates.tm has a busy beaver, a repeat, a march and a counter.
 
-Saving has two limits. There's no rescue file: work that can't be saved is printed when you quit, so it's lost if you close the terminal's window instead. And quitting doesn't check the file: if another program has changed or removed work that was saved, the bench only notices at your next edit.
+If `r` finds that the file is gone, the bench stays and a warning says so. Your next edit writes the file again, or quitting prints the bench.
+
+Saving has two limits. There's no rescue file: work that can't be saved is printed when you quit, so it's lost if you close the terminal's window instead, or if SIGTERM comes while slow examples are being run. And quitting doesn't check the file: if another program has changed or removed work that was saved, the bench only notices at your next edit or `r`.
 
 ## Rules and examples
 
@@ -47,6 +49,7 @@ The file is plain text. At a prompt, type the same lines without their first wor
 
 - A rule is `STATE READ -> WRITE MOVE NEXT`. A move is `L`, `R` or `S` (stay). A symbol is one character, and `_` is the blank. The machine stops when it enters `accept`, `reject` or `halt`.
 - An example is `TAPE -> RESULT`. The head starts on the tape's first symbol, and there are endless blanks on both sides. The result is a final state, which may be followed by the final tape, or else `endless`. Final tapes are compared without the blanks around them, wherever the head is.
+- With no `start` line, the machine starts in the state of the first rule. A save only adds that line to your file if it would otherwise start somewhere else.
 - The step limit is 10,000 for a new bench, and can be set from 1 to 1,000,000.
 
 | A run is | when | and its example |
@@ -70,7 +73,13 @@ A line that begins with `#`, after any spaces or tabs, is a comment. Write one i
 
 Only a whole line can be a comment. Anywhere else, and at a prompt, `#` is an ordinary symbol. Comments have no effect, and the screens don't show them.
 
-A save lays the file out afresh, and keeps every comment: at the top, at the end or beside its line. Deleting that line leaves the comment, and undo never changes one.
+A save lays the file out afresh, and keeps every comment: at the top, at the end or beside its line. That's the line below it, or the line just above if an empty line follows the comment. It stays with that line through edits, moves and undos. Deleting the line leaves the comment where it was, and undo never changes one.
+
+That has limits, where a comment is always kept but its place is a guess:
+
+- When you undo a reload, the bench can't know which of your editor's lines was which. A comment goes to a line that's the same, or else the same up to its arrow, or else in the same place. If there's none, it stays where it was.
+- A deleted line's comment becomes a neighbor's once you quit, load a different bench, or change the comments next to it in an editor.
+- A comment on `start` or `limit` joins the opening block if a save makes that the first line. From the next sitting on, it stays at the top.
 
 ## Goals
 
@@ -130,6 +139,8 @@ Of editing, once a key or a typed line has been understood:
 
 The last two are proved of undo, and of the code that records a change. That every edit and reload goes through that code is only tested.
 
+Of saving: a changed bench is handed over to be saved before its examples are run again. That it then reaches the file is only tested.
+
 Of comments: in a file that's UTF-8 text, a comment is never refused, and adds nothing to the bench. Any other file is refused, even if the bad character is in a comment. Telling which lines are comments, and keeping them in a save, are only tested.
 
 The proofs stop at the values that are handed to the screen. They cover calls that return, and any index or sum that isn't proved safe is checked at run time.
@@ -144,5 +155,7 @@ The proofs stop at the values that are handed to the screen. They cover calls th
 - Which tapes a goal fits, and what it expects of them, against a plain search on random goals. Whole trials of random machines are compared with the same tapes written out as examples.
 - The goals' screen: its words, counts and columns, the selection, opening a counterexample, and that nothing else starts a trial afresh. Tests check that a trial stops for the keys, but how long a key waits was only measured by hand.
 - Reading rules, examples, goals and tapes, which key does what, and editing examples, goals, tapes, the start state and the step limit.
-- That a save keeps each comment once and adds nothing else, on random files and edits, and where it puts them. That comments change nothing on the screens is checked on fixed files.
-- Saving: a full or failing disk, a power cut, a file that can't be read, and one that was changed elsewhere. Random orders of edits, undos, reloads and disk faults check that work ends up saved or printed. The compiler lets only src/bench_file.stet, of the program's modules, use files.
+- That a save keeps each comment once, and adds nothing but the empty line after a tied one, on random files. Where it puts them is compared with a plain model, through random edits, moves, undos and failed saves. That comments change nothing on the screens is checked on fixed files.
+- That a saved file opens as the same bench, and when it gains a `start` line, on random edits.
+- The question before a reload is undone, and the warning that the file is missing.
+- Saving: a full or failing disk, a power cut, a signal while the examples are being run, and a file that can't be read, is gone or was changed elsewhere. Random orders of edits, undos, reloads, lost files and disk faults check that work ends up saved or printed. The compiler lets only src/bench_file.stet, of the program's modules, use files.

@@ -140,7 +140,7 @@ fn keep_many_comments() {
   var file = "#{"#".repeat(1_000_000)}\nstart a\nlimit 10000\n\nrule a 1 -> 1 S halt\n\n"
   for number in 0..20_000 { file.add("# case {number}\nexample 1 -> halt\n") }
   io.save("bench.tm", file)
-  session([("", "Table"), ("l\x155\r", "limit 5")])
+  session([("", "Table"), ("l\x155\r", "limit 5"), ("\td", "of 19999"), ("ru", "of 20000")])
   if io.read_text("bench.tm") != file.replace("limit 10000", "limit 5") {
     panic("the save changed more than the limit")
   }
