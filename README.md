@@ -1,6 +1,16 @@
 # Turing Machine Test Bench
 
-Write a Turing machine's table in the terminal, add example tapes, and see which ones pass. Open an example to step through its run either way, beside a picture of the whole run. The bench lists missing and unused rules, and recognizes some runs that will never stop. Give it goals, and it finds the shortest tapes that your machine gets wrong.
+This is a terminal program for a student who is writing a Turing machine and wants to know whether it works. You write the machine's table, add example tapes, and see which ones pass. You can open an example to step through its run either way, beside a picture of the whole run. The bench lists missing and unused rules, and recognizes some runs that will never stop. If you give it goals, it finds the shortest tapes that your machine gets wrong.
+
+## Try it
+
+Run these commands in the project's folder. They build the program, and open a copy of a machine that should add one to a binary number.
+
+    stet build
+    cp samples/increment.tm tmp/mine.tm
+    tmp/main tmp/mine.tm
+
+The screen says that 2 of 3 examples pass. Press Tab, Down, Down and Enter to open the one that fails.
 
     ╭ ✗ fail: 111 -> halt 1000 ────────────────────────────────────────────────────╮
     │ It got stuck after 7 steps: there's no rule for carry reading _.             │
@@ -21,21 +31,9 @@ Write a Turing machine's table in the terminal, add example tapes, and see which
     ╰──────────────────────────────────────────────────────╯╰──────────────────────╯
     left back  right step  space play  e rule  escape close  ? help  q quit
 
-## Try it
+The machine lacks a rule. Press `e`, type `1 S halt` and press Enter to write it. Left and Right step through the mended run. Press Esc to go back, and 3 of 3 pass. `?` lists the keys, and `q` quits.
 
-    stet build
-    cp samples/increment.tm tmp/mine.tm
-    tmp/main tmp/mine.tm
-
-One example fails. Press Tab, Down, Down and Enter to open it, and Left and Right to step. Press `e`, type `1 S halt` and press Enter to write the missing rule. Esc goes back, `?` lists the keys, and `q` quits.
-
-The overview and the goals work in a window as small as 60 by 10. A short one shows only the panel that has the focus, and `d` only deletes a row that you can see.
-
-Each edit is saved to the file at once, and `u` undoes it. `r` loads what you've written in an editor. Undoing that asks first, since the editor's version is then lost. To start from nothing, name a file that doesn't exist. samples/palindrome.tm has a bug to find, and samples/fates.tm has a busy beaver, a repeat, a march and a counter.
-
-If `r` finds that the file is gone, the bench stays and a warning says so. Your next edit writes the file again, or quitting prints the bench.
-
-Saving has two limits. There's no rescue file: work that can't be saved is printed when you quit, so it's lost if you close the terminal's window instead, or if SIGTERM comes while slow examples are being run. And quitting doesn't check the file: if another program has changed or removed work that was saved, the bench only notices at your next edit or `r`.
+To start from nothing, name a file that doesn't exist. There's a bug to find in samples/palindrome.tm, and samples/fates.tm has a busy beaver, a repeat, a march and a counter.
 
 ## Rules and examples
 
@@ -50,7 +48,7 @@ The file is plain text. At a prompt, type the same lines without their first wor
 - A rule is `STATE READ -> WRITE MOVE NEXT`. A move is `L`, `R` or `S` (stay). A symbol is one character, and `_` is the blank. The machine stops when it enters `accept`, `reject` or `halt`.
 - An example is `TAPE -> RESULT`. The head starts on the tape's first symbol, and there are endless blanks on both sides. The result is a final state, which may be followed by the final tape, or else `endless`. Final tapes are compared without the blanks around them, wherever the head is.
 - With no `start` line, the machine starts in the state of the first rule. A save only adds that line to your file if it would otherwise start somewhere else.
-- The step limit is 10,000 for a new bench, and can be set from 1 to 1,000,000.
+- The step limit is 10,000 for a new bench, and `l` changes it.
 
 | A run is | when | and its example |
 |-|-|-|
@@ -60,6 +58,12 @@ The file is plain text. At a prompt, type the same lines without their first wor
 | undecided | none of those has happened by the step limit | neither passes nor fails |
 
 An undecided example may still need a rule that it hasn't used yet. While there is one, any unused rules are listed under "Unused within the limit".
+
+## Saving
+
+Each edit is saved to the file at once, and `u` undoes it. You can also change the file in an editor, and press `r` to load it. Undoing that asks first, since the editor's version is then lost.
+
+If an edit can't be saved, a warning says so, and quitting prints the bench. If `r` finds that the file is gone, the bench stays, with a warning. Your next edit writes the file again, or quitting prints the bench.
 
 ## Comments
 
@@ -74,12 +78,6 @@ A line that begins with `#`, after any spaces or tabs, is a comment. Write one i
 Only a whole line can be a comment. Anywhere else, and at a prompt, `#` is an ordinary symbol. Comments have no effect, and the screens don't show them.
 
 A save lays the file out afresh, and keeps every comment: at the top, at the end or beside its line. That's the line below it, or the line just above if an empty line follows the comment. It stays with that line through edits, moves and undos. Deleting the line leaves the comment where it was, and undo never changes one.
-
-That has limits, where a comment is always kept but its place is a guess:
-
-- When you undo a reload, the bench can't know which of your editor's lines was which. A comment goes to a line that's the same, or else the same up to its arrow, or else in the same place. If there's none, it stays where it was.
-- A deleted line's comment becomes a neighbor's once you quit, load a different bench, or change the comments next to it in an editor.
-- A comment on `start` or `limit` joins the opening block if a save makes that the first line. From the next sitting on, it stays at the top.
 
 ## Goals
 
@@ -102,16 +100,38 @@ A goal is `PATTERN -> RESULT`. A pattern is parts, with spaces between them:
 | `$w` | any word, even an empty one |
 | `~w` | that word backwards |
 
-- A goal may have four different letters, from a to z. Each has one value throughout its goal, and is either a count or a word. A pattern has no blank, except that `_` alone is the empty tape.
+- The letters are from a to z. Each has one value throughout its goal, and is either a count or a word. A pattern has no blank, except that `_` alone is the empty tape.
 - The result is as in an example, but any final tape is written in parts, as in `$w 0 1^n -> halt $w 1 0^n`. It may have blanks, and only the pattern's letters.
 - The first goal that fits the whole tape decides it. If it fits several ways, the first part is as short as possible, then the second, and so on. A tape that fits no goal is skipped.
-- `tapes ab 8` is every tape of 0 to 8 of those symbols: shortest first, and then in dictionary order by the symbols as given. The length can be up to 20, and there can be up to 100,000 tapes.
+- `tapes ab 8` is every tape of 0 to 8 of those symbols: shortest first, and then in dictionary order by the symbols as given.
 
 Tapes are only tried while that screen is showing, and the keys work meanwhile. Counterexamples lists the first 100 tapes that fail, and then the first 100 that are undecided. Changing the machine, the limit, the goals or the tapes starts the trial afresh. The table, the missing and unused rules and the count of passing examples go by the examples alone.
 
+## Limits
+
+These are the limits of the screen:
+
+- The overview and the goals work in a window as small as 60 by 10. A short one shows only the panel that has the focus, and `d` only deletes a row that you can see.
+- An open example may need 12 rows at 60 columns to show its tape.
+- While the examples are being run, the screen doesn't say so, and keys wait.
+
+These are the limits of a bench and its file:
+
+- The step limit can be from 1 to 1,000,000.
+- A goal may have four different letters. A trial's tapes can be up to 20 symbols long, and there can be up to 100,000 of them.
+- The file must be UTF-8, with LF or CR LF line ends. With CR alone and a comment first, it opens as a new bench.
+- There's no rescue file. Work that can't be saved is printed when you quit, so it's lost if you close the terminal's window instead, or if SIGTERM comes while slow examples are being run.
+- Quitting doesn't check the file. If another program has changed or removed work that was saved, the bench only notices at your next edit or `r`.
+
+A comment is always kept, but in three cases its place is a guess:
+
+- When you undo a reload, the bench can't know which of your editor's lines was which. A comment goes to a line that's the same, or else the same up to its arrow, or else in the same place. If there's none, it stays where it was.
+- A deleted line's comment becomes a neighbor's once you quit, load a different bench, or change the comments next to it in an editor.
+- A comment on `start` or `limit` joins the opening block if a save makes that the first line. From the next sitting on, it stays at the top.
+
 ## What's proved
 
-These hold for every machine and tape, against the definition of a Turing machine in src/setup.stet:
+`stet prove` shows that these hold for every machine and tape, against the definition of a Turing machine in src/setup.stet:
 
 - Each step does what the table says. However a run is wound forward and back, it has exactly the tape, head and state that belong to that step.
 - A machine that's called endless never stops. A repeat is exact, and a march applies the same rules and moves the head by the same distance in every lap, forever.
@@ -121,7 +141,7 @@ These hold for every machine and tape, against the definition of a Turing machin
 - The missing rules are exactly the empty places in the table, each listed once, with the most needed first. "Needed by N examples" counts exactly those that get stuck there within the limit, and such a place is always on the list.
 - The unused rules are exactly those that no example applied in the steps that it ran, each listed once. When the list's title is "Unused rules", no example would apply one however long it ran.
 
-Of a trial:
+These are proved of a trial:
 
 - The tapes are all those of the given symbols up to the length, each once and in the order above. The proof assumes that no symbol is given twice. Refusing a repeated one is only tested.
 - Each tape so far is counted exactly once, under its verdict and under the first goal that fits it, or else as skipped.
@@ -131,7 +151,7 @@ Of a trial:
 
 The goal's own part is only tested: whether it fits a tape, what it expects, and that its example has that very tape.
 
-Of editing, once a key or a typed line has been understood:
+These are proved of editing, once a key or a typed line has been understood:
 
 - Writing, moving or deleting a rule adds and removes no other rule. It's refused exactly when it would land on another rule's place.
 - Undo brings back the bench as it was before the last change.
@@ -139,23 +159,24 @@ Of editing, once a key or a typed line has been understood:
 
 The last two are proved of undo, and of the code that records a change. That every edit and reload goes through that code is only tested.
 
-Of saving: a changed bench is handed over to be saved before its examples are run again. That it then reaches the file is only tested.
+It's proved that a changed bench is handed over to be saved before its examples are run again. That it then reaches the file is only tested.
 
-Of comments: in a file that's UTF-8 text, a comment is never refused, and adds nothing to the bench. Any other file is refused, even if the bad character is in a comment. Telling which lines are comments, and keeping them in a save, are only tested.
+It's proved that a comment in a file of UTF-8 text is never refused, and adds nothing to the bench. Any other file is refused, even if the bad character is in a comment. Telling which lines are comments, and keeping them in a save, are only tested.
 
 The proofs stop at the values that are handed to the screen. They cover calls that return, and any index or sum that isn't proved safe is checked at run time.
 
 ## What's only tested
 
-- What an open example shows: the stacked tapes, the marked head, the active rule, and the strip's colors and half blocks. They're compared cell by cell with a plain simulator, on random machines and screen sizes, through steps, scrolls, edits, undos and reloads. Strips of more than 1,000 steps are checked on one machine only.
-- That the proofs' idea of a march covers the usual one. A plain search checks that on random machines.
-- The table, the lists, the explanations and the number of examples that pass, on fixed screens.
-- Small windows. On random benches, sizes, keys and warnings: from 60 by 10 up, the selected row and every warning are shown, and at any size `d` only deletes what's on the screen.
-- When the title is "Unused within the limit", and the width of the table's highlight.
-- Which tapes a goal fits, and what it expects of them, against a plain search on random goals. Whole trials of random machines are compared with the same tapes written out as examples.
-- The goals' screen: its words, counts and columns, the selection, opening a counterexample, and that nothing else starts a trial afresh. Tests check that a trial stops for the keys, but how long a key waits was only measured by hand.
-- Reading rules, examples, goals and tapes, which key does what, and editing examples, goals, tapes, the start state and the step limit.
-- That a save keeps each comment once, and adds nothing but the empty line after a tied one, on random files. Where it puts them is compared with a plain model, through random edits, moves, undos and failed saves. That comments change nothing on the screens is checked on fixed files.
-- That a saved file opens as the same bench, and when it gains a `start` line, on random edits.
-- The question before a reload is undone, and the warning that the file is missing.
-- Saving: a full or failing disk, a power cut, a signal while the examples are being run, and a file that can't be read, is gone or was changed elsewhere. Random orders of edits, undos, reloads, lost files and disk faults check that work ends up saved or printed. The compiler lets only src/bench_file.stet, of the program's modules, use files.
+`stet test --scripts` runs the tests. They check the things below, which aren't proved.
+
+- An open example's stacked tapes, marked head, active rule and strip are compared cell by cell with a plain simulator. That's done on random machines and screen sizes, through steps, scrolls, edits, undos and reloads. Strips of more than 1,000 steps are checked on one machine only.
+- A plain search on random machines checks that the proofs' idea of a march covers the usual one.
+- The table, its highlight, the lists, the explanations and the number of examples that pass are checked on fixed screens. So is the title "Unused within the limit".
+- Small windows are tried with random benches, sizes, keys and warnings. From 60 by 10 up, the selected row and every warning have to be shown, and at any size `d` may only delete what's on the screen.
+- Which tapes a goal fits, and what it expects of them, are compared with a plain search on random goals. Whole trials of random machines are compared with the same tapes written out as examples.
+- Tests of the goals' screen check its words, counts, columns and selection, that a counterexample opens, and that a trial only starts afresh when it has to. They check that a trial stops for the keys, but how long a key waits was only measured by hand.
+- Tests check how rules, examples, goals and tapes are read, and which key does what. They also edit the examples, the goals, the tapes, the start state and the step limit.
+- Random files check that a save keeps each comment once, and adds nothing but the empty line after a tied one. Where it puts them is compared with a plain model, through random edits, moves, undos and failed saves. Fixed files check that comments change nothing on the screens.
+- Random edits check that a saved file opens as the same bench, and only gains a `start` line when it needs one.
+- The question before a reload is undone, and the warning that the file is missing, are checked on fixed screens.
+- Saving is tried with a full or failing disk, a power cut, a signal while the examples are being run, and a file that can't be read, is gone or was changed elsewhere. Random orders of edits, undos, reloads, lost files and disk faults check that work ends up saved or printed. The compiler lets only src/bench_file.stet, of the program's modules, use files.
