@@ -1,5 +1,8 @@
+import system { FakeDisk }
 import ./bench_text
-import ./student { Student, Unsaved, clear_line, down, escape, increment, right }
+import ./student { Student, clear_line, down, escape, increment, right }
+
+with Fs, Disk, FileInfo, FileControl = FakeDisk.new()
 
 test "a machine and its examples can be written from nothing" {
   var student = Student.new("")
@@ -17,7 +20,7 @@ test "a mistake keeps the line open, and Esc gives up on it" {
   screen = student.press("ax 1 -> 1 U x\r")
   expect screen.contains("x 1 -> 1 U x") and screen.contains("A move is L")
   student.press(escape)
-  expect student.app.prompt is none and student.app.past.is_empty()
+  expect student.app().prompt is none and student.app().past.is_empty()
 }
 
 test "an edit can move a rule to an empty place, but not onto another rule" {
@@ -30,7 +33,7 @@ test "an edit can move a rule to an empty place, but not onto another rule" {
 test "the cursor survives the loss of its row and its column" {
   var student = Student.new("")
   student.press("aother x -> x R halt\rd")
-  expect student.app.cursor() == Slot { state: "start", symbol: '_' }
+  expect student.app().cursor() == Slot { state: "start", symbol: '_' }
 }
 
 test "an unused rule can be deleted from its list" {
@@ -47,15 +50,21 @@ test "each kind of edit is tested at once, and can be undone" {
     ("\td", "1 of 2 pass"),
   )
   var student = Student.new(increment)
-  before = student.app.report
+  before = student.app().report
   expect student.press(keys).contains(shown)
   student.press("uu")
-  expect student.app.report == before
+  expect student.app().report == before
+}
+
+data Unsaved {}
+
+Unsaved is Saving {
+  fn save(self, _version: Version) -> Saving.save { :ok }
 }
 
 test "no keys or clicks break the screen, and undo leads back to the start" (choices: List<u8>) {
   var student = Student.new(increment)
-  before = student.app.report.bench
+  before = student.bench()
   for choice in choices.first_items(60) {
     _ = student.frame()
     events = student.session.active_events()
@@ -63,11 +72,12 @@ test "no keys or clicks break the screen, and undo leads back to the start" (cho
   }
 
   _ = student.frame()
-  while not student.app.past.is_empty() {
-    with Saving = Unsaved {} { student.app.undo() }
+  var app = copy student.app()
+  while not app.past.is_empty() {
+    with Saving = Unsaved {} { app.undo() }
   }
 
-  expect student.app.report.bench == before
+  expect app.report.bench == before
 }
 
 test "a list's keys act on its selected row, and on no other" {
@@ -83,14 +93,14 @@ test "a list's keys act on its selected row, and on no other" {
   )
   var student = Student.new(file)
   student.press(keys)
-  expect student.app.report.bench == bench_text.parse(edited)
+  expect student.bench() == bench_text.parse(edited)
 }
 
 test "moving a goal above its twin is an edit, since they may have different comments" {
   var student = Student.new("goal a -> halt\ngoal a -> halt")
-  before = student.app.version
+  before = student.app().version
   student.press("g{down}k")
-  expect student.app.version != before and student.app.version.bench == before.bench
+  expect student.app().version != before and student.app().version.bench == before.bench
   student.press("u")
-  expect student.app.version == before
+  expect student.app().version == before
 }

@@ -1,8 +1,12 @@
 import clock { FakeClock }
+import system { FakeDisk }
 import ./bench_text
 import ./student {
-  Student, clear_line, down, end, escape, fates, left, palindrome, palindrome_goals,
+  Student, backspace, balanced, clear_line, down, end, escape, fates, left, palindrome,
+  palindrome_goals,
 }
+
+with Fs, Disk, FileInfo, FileControl = FakeDisk.new()
 
 const sample = palindrome + palindrome_goals + "tapes ab 8\n"
 
@@ -21,13 +25,13 @@ test "each key edits the selected goal or the tapes, and can be undone" {
     ("{down}d", sample.replace("goal $w a ~w -> accept\n", "")),
     ("{end}dd", sample.replace("goal $w b ~w -> accept\ngoal $w -> reject\n", "")),
     ("{end}kkkk", "goal $w -> reject\n" + sample.replace("goal $w -> reject\n", "")),
-    ("t\x7f3\r", sample.replace("tapes ab 8", "tapes ab 3")),
+    ("t{backspace}3\r", sample.replace("tapes ab 8", "tapes ab 3")),
   )
   var student = Student.new(sample)
   student.press("g" + keys)
-  expect student.app.report.bench == bench_text.parse(edited)
+  expect student.bench() == bench_text.parse(edited)
   student.press("uuu")
-  expect student.app.report.bench == bench_text.parse(sample)
+  expect student.bench() == bench_text.parse(sample)
 }
 
 test "a bad goal or bad tapes keep the prompt open, with the reason" {
@@ -37,7 +41,7 @@ test "a bad goal or bad tapes keep the prompt open, with the reason" {
     ("t{clear_line}\r", "Write SYMBOLS LENGTH"),
   )
   var student = Student.new(sample)
-  expect student.press("g" + keys).contains(reason) and student.app.past.is_empty()
+  expect student.press("g" + keys).contains(reason) and student.app().past.is_empty()
 }
 
 test "with no goals, there's nothing to edit, delete or move" {
@@ -72,11 +76,11 @@ test "the trial's counts are shown, and how many tapes each goal decides" {
 // Each tape seems to take 10 ms on this clock.
 const slow_step = 10
 
-fn Student.tried(self) -> Size? { @app.trial?.tried }
+fn Student.tried(self) -> Size? { @app().trial?.tried }
 
 test "tapes are only tried while the screen is showing" with Clock = FakeClock { step: slow_step } {
   var student = Student.new(sample)
-  student.press("")
+  _ = student.frame()
   student.wait()
   expect student.press("g").contains("Trying: 0 of")
   expect student.wait().contains("Trying: 3 of 511 tapes")
@@ -125,7 +129,7 @@ fn at_counterexamples(file: Str) -> Student {
 
 test "the shortest counterexamples are listed first, with the examples' columns" {
   var student = at_counterexamples(sample)
-  screen = student.press("")
+  screen = student.screen()
   expect screen.contains("Verdict Tape Expected Got Steps")
   for index, (tape, steps) in [("b", 3), ("aba", 15), ("bbb", 15), ("aabaa", 31)] {
     expect listed_rows(screen)[index].starts_with("✗ fail {tape} accept endless: marches {steps}")
@@ -135,7 +139,7 @@ test "the shortest counterexamples are listed first, with the examples' columns"
 test "a counterexample is opened as an example, and the machine is mended from there" {
   var student = at_counterexamples(sample)
   expect student.press("\r").contains("Step 3 of 3")
-  expect student.app.report.bench == bench_text.parse(sample + "example b -> accept")
+  expect student.bench() == bench_text.parse(sample + "example b -> accept")
 
   student.press("e{clear_line}want_b _ -> _ S accept\r")
   student.wait()
@@ -151,7 +155,7 @@ test "a counterexample is opened as an example, and the machine is mended from t
   student.press("gu")
   expect student.session.focused_name() == "goals" and student.wait().contains("15 fail")
   expect student.press("\t{down}\r").contains("✗ fail: aba -> accept")
-  expect student.app.report.bench.examples.size == 6 and student.app.replay?.example == 4
+  expect student.bench().examples.size == 6 and student.app().replay?.example == 4
 }
 
 test "undoing an opened counterexample comes back to the list as it was" {
@@ -165,7 +169,7 @@ test "the empty tape is the same example as _, and another result is another exa
   (written, count) = each(("_ -> halt _", 1), ("_ -> halt", 2))
   var student = at_counterexamples("example {written}\ngoal $w -> halt $w\ntapes a 0")
   student.press("\r")
-  expect student.app.report.bench.examples.size == count
+  expect student.bench().examples.size == count
 }
 
 test "the first goal that fits decides, so moving one up changes the trial" {
@@ -177,14 +181,14 @@ test "the first goal that fits decides, so moving one up changes the trial" {
   expect screen.contains(" 15 fail")
     and listed_rows(screen)[0].starts_with("✗ fail b reject accept")
 
-  var later = at_counterexamples(bench_text.format(student.app.report.bench))
-  expect later.press("").lines()[..22] == screen.lines()[..22]
+  var later = at_counterexamples(bench_text.format(student.bench()))
+  expect later.screen().lines()[..22] == screen.lines()[..22]
 }
 
 test "failures are listed before undecided tapes" {
   file = sample.replace("limit 10000", "limit 5").replace("tapes ab 8", "tapes ba 2")
   var student = at_counterexamples(file)
-  screen = student.press("")
+  screen = student.screen()
   expect screen.contains("Tried 7 tapes: 4 pass, 1 fail, 2 undecided, 0 skipped")
   expect listed_rows(screen) == [
     "✗ fail b accept endless: marches 3",
@@ -204,7 +208,7 @@ test "rows appear as they're found, and the selection stays on its tape"
     expect student.highlighted().words().list()[..3] == ["?", "undecided", "c0"]
   }
 
-  expect student.app.selected.counterexample == 102
+  expect student.app().selected.counterexample == 102
 }
 
 test "after a slow tape, a key is answered before the next tape is begun"
@@ -217,11 +221,9 @@ test "after a slow tape, a key is answered before the next tape is begun"
   expect student.wait().contains("Trying: 2 of")
 }
 
-const balanced: Str = embed "../samples/balanced.tm"
-
 test "the balanced sample passes its examples, and its goals find its bug" {
   var student = Student.new(balanced)
-  expect student.press("").contains("4 of 4 pass")
+  expect student.screen().contains("4 of 4 pass")
   student.press("g")
   expect student.wait().contains("Tried 511 tapes: 507 pass, 4 fail")
   student.press("\t\r{left}e{clear_line}want_b _ -> _ S reject\r{escape}")

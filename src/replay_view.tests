@@ -1,6 +1,9 @@
+import system { FakeDisk }
 import ./helpers { short_setup }
 import ./plain_replay { Scene }
 import ./student { Student, down, end, escape, fates, home, increment, left, right }
+
+with Fs, Disk, FileInfo, FileControl = FakeDisk.new()
 
 fn opened(file: Str, example: Size) -> Student {
   var student = Student.new(file)
@@ -10,7 +13,7 @@ fn opened(file: Str, example: Size) -> Student {
 
 test "a failure opens at its last step, with the earlier tapes above" {
   var student = opened(increment, 2)
-  screen = student.press("")
+  screen = student.screen()
   stack = screen.lines()
     .filter(line => line.contains(" _ _ "))
     .map(line => line.split_text("│").list()[1].trim())
@@ -22,7 +25,7 @@ test "a failure opens at its last step, with the earlier tapes above" {
 
 test "stepping goes either way, and stops at the ends" {
   var student = opened(increment, 2)
-  last = student.press("")
+  last = student.screen()
   expect student.press(left).contains("Active rule: carry 1 -> 0 L carry")
   expect student.press(right + right) == last
   expect student.press(home + left).contains("Step 0 of 7, head at cell 0")
@@ -34,7 +37,7 @@ test "Space plays the run from its start to its end" {
   expect student.press(" ").contains("Step 0 of 3")
   for step in [1, 2, 3, 3] {
     student.session.advance(play_interval)
-    expect student.press("").contains("Step {step} of 3")
+    expect student.screen().contains("Step {step} of 3")
   }
 }
 
@@ -66,13 +69,13 @@ test "each ending is explained" {
     ("rule a 1 -> 1 S halt\nexample 1 -> halt 1_1", 0, "Symbol 3 of its final tape is _, not 1."),
   )
   var student = opened(file, example)
-  expect student.press("").contains(words)
+  expect student.screen().contains(words)
 }
 
 test "a long tape follows the head, and can be scrolled away from it" {
   var student =
     opened("rule a $ -> $ R a\nrule a 1 -> 1 R a\nexample ${"1".repeat(100)} -> halt", 0)
-  expect not student.press("").contains("_$11")
+  expect not student.screen().contains("_$11")
   expect student.press("<<<<").contains("_$11")
   for _ in 0..=100 { expect student.press(left).contains("▲") }
 }

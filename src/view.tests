@@ -1,3 +1,4 @@
+import system { FakeDisk }
 import extra/tui
 import ./bench { Bench }
 import ./bench_text
@@ -6,9 +7,11 @@ import ./helpers { plain_history, random_setup }
 import ./screen { grid, text_of }
 import ./student { Student, clear_line, down, fates, increment, left, right, up }
 
+with Fs, Disk, FileInfo, FileControl = FakeDisk.new()
+
 test "the first screen has the table, and says which examples pass" {
   var student = Student.new(increment)
-  screen = student.press("")
+  screen = student.screen()
   expect screen.contains("▸ right 0 R right 1 R right _ L carry")
   expect screen.contains("carry 1 S halt 0 L carry missing")
   expect screen.contains("2 of 3 pass")
@@ -18,7 +21,7 @@ test "the first screen has the table, and says which examples pass" {
 
 test "endless runs are told apart from one that reached the step limit" {
   var student = Student.new(fates)
-  screen = student.press("")
+  screen = student.screen()
   expect screen.contains("✓ pass r endless endless: repeats")
   expect screen.contains("✓ pass m endless endless: marches")
   expect screen.contains("? undecided c endless step limit reached 10,000")
@@ -36,13 +39,14 @@ test "a screen of any size can be drawn" (columns: u8, rows: u8) {
   var student = Student.new(increment)
   student.session.resize((Int(columns), Int(rows)))
   student.press(down + right)
-  student.app.open_example(1)
+  student.press("\t{down}\r")
+  expect student.app().replay?.example == 1
   student.press(left + ">")
 }
 
 test "missing and unused rules are listed" {
   var student = Student.new("rule a 0 -> 0 R a\nrule a 1 -> 1 R a\nexample 1 -> halt")
-  screen = student.press("")
+  screen = student.screen()
   expect screen.contains("Missing rules: 1") and screen.contains("a _ needed by 1 example")
   expect screen.contains("Unused rules: 1") and screen.contains("a 0 -> 0 R a")
 }
@@ -59,7 +63,7 @@ test "each missing rule says how many examples needed it, and the most needed is
   examples = ["11", "1", "1", "0"].map(input => "example {input} -> halt").join("\n")
   var student =
     Student.new("rule a 1 -> 1 R b\nrule a 0 -> 0 S halt\nrule b 0 -> 0 R b\n{examples}")
-  screen = student.press("")
+  screen = student.screen()
   expect screen.contains("Missing rules: 3") and screen.contains("Unused rules: 1")
   listed = screen.lines().last_items(5)[..3].map(line => line.split_text("│").list()[1].trim())
   expect listed == ["b _ needed by 2 examples", "b 1 needed by 1 example", "a _"]
@@ -67,7 +71,7 @@ test "each missing rule says how many examples needed it, and the most needed is
 
 test "a run that stopped in the wrong state says which" {
   var student = Student.new("rule a 1 -> 1 S reject\nexample 1 -> accept")
-  expect student.press("").contains("✗ fail 1 accept reject 1")
+  expect student.screen().contains("✗ fail 1 accept reject 1")
 }
 
 test "the table shows unused rules in yellow, and needed ones in red" {
@@ -91,7 +95,7 @@ test "a table that's scrolled sideways has each rule under its own symbol" {
 test "the list of unused rules names just those" {
   var student =
     Student.new("rule a 0 -> 0 R a\nrule a 1 -> 1 L a\nrule a 2 -> 2 S a\nexample 0 -> halt")
-  listed = student.press("").lines().filter(line => line.contains(" -> "))
+  listed = student.screen().lines().filter(line => line.contains(" -> "))
   expect listed.map(line => line.split_text("│").list()[3].trim())
     == ["a 1 -> 1 L a", "a 2 -> 2 S a"]
 }
@@ -132,7 +136,7 @@ test "while an example is undecided, rules are only called unused within the lim
     example 11111 -> halt
     example 1111 -> halt
     """)
-  screen = student.press("")
+  screen = student.screen()
   expect screen.contains("Unused within the limit: 2")
   expect screen.contains("a _ -> _ S halt") and screen.contains("a 0 -> 0 S reject")
   expect student.press("l{clear_line}5\r").contains("Unused within the limit: 1")
@@ -141,7 +145,7 @@ test "while an example is undecided, rules are only called unused within the lim
 
 test "an empty list of unused rules keeps its title, even with an undecided example" {
   var student = Student.new(fates)
-  expect student.press("").contains("Unused rules: 0")
+  expect student.screen().contains("Unused rules: 0")
 }
 
 test "no example ever applies a rule that's listed under Unused rules" {
@@ -151,7 +155,7 @@ test "no example ever applies a rule that's listed under Unused rules" {
   bench = Bench { machine: setup.machine, examples, step_limit: 1 + seed % 12 }
   var student = Student.new(bench_text.format(bench))
   student.session.resize((80, 100))
-  screen = student.press("")
+  screen = student.screen()
   expect screen.contains("Unused rules: ") != screen.contains("Unused within the limit: ")
   if screen.contains("Unused within the limit: ") { return }
 
