@@ -1,43 +1,13 @@
 // A student whose file has comments works at the bench, with an editor beside it.
 import random
 import system { FakeDisk }
-import extra/term_ui as ui
 import ./bench { Bench }
 import ./bench_text { parse }
-import ./student { clear_line, down, escape, increment, up }
-import ./workspace { Workspace }
+import ./student {
+  Student, balanced, clear_line, down, escape, increment, read_file, up, write_file,
+}
 
 with Fs, Disk, FileInfo, FileControl = FakeDisk.new()
-
-const balanced: Str = embed "../samples/balanced.tm"
-
-type Desk { workspace: Workspace, session: ui.Session }
-
-fn write_file(text: Str) { Fs.files["bench.tm"] = copy text.bytes }
-
-fn read_file() -> Text { Fs.files["bench.tm"].utf8_lossy() }
-
-fn Desk.open(file: Str) -> Desk {
-  write_file(file)
-  Desk { workspace: Workspace.open("bench.tm"), session: ui.Session.new((80, 24)) }
-}
-
-fn Desk.bench(self) -> Bench { @workspace.app.report.bench }
-
-// Each run of spaces is cut down to one.
-fn Desk.screen(edit self) -> ignorable Text {
-  frame = @session.render((edit provider) => with ui.View = edit provider { @workspace.show() })
-  frame.text().words().list().join(" ")
-}
-
-// Returns the screen after these keys, and after a turn of any trial.
-fn Desk.press(edit self, keys: Str) -> ignorable Text {
-  @screen()
-  @session.send_keys(keys, uses_alt: false)
-  @screen()
-  @session.advance(1s)
-  @screen()
-}
 
 const exercise = """
   # Exercise 3: add one
@@ -59,23 +29,24 @@ const exercise = """
   """
 
 test "comments don't show, and opening the file leaves it as it was" {
-  var sample = Desk.open(increment), desk = Desk.open(exercise)
-  screen = desk.press("")
+  var sample = Student.new(increment), student = Student.new(exercise)
+  screen = student.screen()
   expect screen == sample.screen() and read_file() == exercise
   expect screen.contains("2 of 3 pass") and screen.contains("carry _ needed by 1 example")
 }
 
 test "a rule can be switched off, and on again" {
-  var desk = Desk.open(increment.replace("rule carry 0", "# rule carry 0"))
-  expect desk.screen().contains("0 of 3 pass")
-  (_, some(rest)) = desk.screen().cut_text("carry 0 needed by 2 examples") else panic("not listed")
+  var student = Student.new(increment.replace("rule carry 0", "# rule carry 0"))
+  expect student.screen().contains("0 of 3 pass")
+  (_, some(rest)) =
+    student.screen().cut_text("carry 0 needed by 2 examples") else panic("not listed")
   expect rest.contains("carry _ needed by 1 example")
   write_file(increment)
-  expect desk.press("r").contains("2 of 3 pass")
+  expect student.press("r").contains("2 of 3 pass")
 }
 
 test "settings and rules in comments have no effect" {
-  var desk = Desk.open("""
+  var student = Student.new("""
     # start b
     # limit 1
     #rule b 1 -> 1 S reject
@@ -84,38 +55,40 @@ test "settings and rules in comments have no effect" {
     rule a _ -> _ S accept
     example 11 -> accept
     """)
-  expect desk.bench().machine.start == "a" and desk.workspace.app.report.states == ["a"]
-  expect desk.bench().step_limit == 10_000 and desk.screen().contains("✓ pass 11 accept accept 3 ")
+  expect student.bench().machine.start == "a" and student.app().report.states == ["a"]
+  expect student.bench().step_limit == 10_000
+    and student.screen().contains("✓ pass 11 accept accept 3 ")
 }
 
 test "a file with nothing but comments opens as a new bench" {
-  expect Desk.open("# To do\n# example 1 -> halt\n").bench() == Bench.new()
+  expect Student.new("# To do\n# example 1 -> halt\n").bench() == Bench.new()
 }
 
 test "# is a symbol inside a line, and at a prompt" {
-  var desk = Desk.open("""
+  var student = Student.new("""
     rule s # -> # R s
     rule s _ -> # S halt
     example # -> halt ##
     goal #^n -> halt #^n #
     tapes # 3
     """)
-  expect desk.screen().contains("✓ pass # halt ## halt ## 2 ")
-  expect desk.press("\ta## -> halt #\r").contains("✗ fail ## halt # halt ### 3 ")
-  expect desk.press("g").contains("Tried 4 tapes: 4 pass, 0 fail, 0 undecided, 0 skipped")
-  desk = Desk.open(read_file())
-  expect desk.screen().contains("✗ fail ## halt # halt ### 3 ")
+  expect student.screen().contains("✓ pass # halt ## halt ## 2 ")
+  expect student.press("\ta## -> halt #\r").contains("✗ fail ## halt # halt ### 3 ")
+  student.press("g")
+  expect student.wait().contains("Tried 4 tapes: 4 pass, 0 fail, 0 undecided, 0 skipped")
+  student = Student.open()
+  expect student.screen().contains("✗ fail ## halt # halt ### 3 ")
 }
 
 test "reloading a new comment changes nothing, and doesn't start the trial afresh" {
-  var desk = Desk.open(balanced)
-  expect desk.press("g").contains("Tried 511 tapes: 507 pass, 4 fail, 0 undecided, 0 skipped")
-  before = desk.press("\t{down}")
-  selected = desk.workspace.app.selected
+  var student = Student.new(balanced)
+  student.press("g")
+  expect student.wait().contains("Tried 511 tapes: 507 pass, 4 fail, 0 undecided, 0 skipped")
+  before = student.press("\t{down}")
+  selected = student.app().selected
   write_file(balanced + "# tapes ab 2\n")
-  desk.session.send_keys("r")
-  expect desk.screen() == before and desk.workspace.app.selected == selected
-  expect selected.counterexample == 1 and desk.workspace.app.past.is_empty()
+  expect student.press("r") == before and student.app().selected == selected
+  expect selected.counterexample == 1 and student.app().past.is_empty()
 }
 
 test "an edit changes just its own line of the file, and undo puts that back" {
@@ -129,23 +102,23 @@ test "an edit changes just its own line of the file, and undo puts that back" {
     ("\t{down}e{clear_line}# -> accept\r", "1011 -> halt 1100", "# -> accept"),
     ("ga$w -> halt\r", "halt 1000\n", "halt 1000\n\ngoal $w -> halt\n"),
   )
-  var desk = Desk.open(exercise)
-  desk.press(keys)
+  var student = Student.new(exercise)
+  student.press(keys)
   expect read_file() == exercise.replace(line, edited) + "\n"
-  desk.press("u")
+  student.press("u")
   expect read_file() == exercise + "\n"
 }
 
 test "a goal takes its comment with it when it moves up" {
   (first, second) = ("# these\ngoal a^n b^n -> accept\n", "# no others\ngoal $w -> reject\n")
   goals = "goal a^n b^n -> accept\ngoal $w -> reject\n"
-  var desk = Desk.open(balanced.replace(goals, first + second))
-  desk.press("g{down}k")
+  var student = Student.new(balanced.replace(goals, first + second))
+  student.press("g{down}k")
   expect read_file() == balanced.replace(goals, second + first)
 }
 
 test "a goal keeps its comment when it's moved and then edited" {
-  var desk = Desk.open("""
+  var student = Student.new("""
     # Ada
     start s
     # the rest
@@ -153,105 +126,105 @@ test "a goal keeps its comment when it's moved and then edited" {
     # balanced
     goal a^n b^m -> accept
     """)
-  desk.press("g{down}k")
-  desk.press("e{clear_line}a^n b^n -> accept\r")
+  student.press("g{down}k")
+  student.press("e{clear_line}a^n b^n -> accept\r")
   expect read_file()
     .ends_with("# balanced\ngoal a^n b^n -> accept\n# the rest\ngoal $w -> reject\n")
 }
 
 test "an example keeps its comment when it's edited after the one above was deleted" {
   examples = "# zero\nexample 0 -> halt\n# one\nexample 1 -> halt\n# two\nexample 10 -> halt\n"
-  var desk = Desk.open("# Ada\nstart s\n" + examples)
-  desk.press("\td")
-  desk.press("e{clear_line}01 -> halt\r")
+  var student = Student.new("# Ada\nstart s\n" + examples)
+  student.press("\td")
+  student.press("e{clear_line}01 -> halt\r")
   expect read_file().ends_with("# zero\n# one\nexample 01 -> halt\n# two\nexample 10 -> halt\n")
-  desk.press("uu")
+  student.press("uu")
   expect read_file().ends_with(examples)
 }
 
 test "a rule takes its comment to another state or symbol" {
   rule = each("right 2 -> 2 R right", "other 0 -> 0 R right")
   file = increment.replace("rule right 0", "# skip zeros\nrule right 0")
-  var desk = Desk.open(file)
-  desk.press("\r{clear_line}{rule}\r")
+  var student = Student.new(file)
+  student.press("\r{clear_line}{rule}\r")
   expect read_file().contains("# skip zeros\nrule {rule}\n")
-  desk.press("u")
+  student.press("u")
   expect read_file() == file
 }
 
 test "a comment that's tied to the line above keeps its empty line, and so its place" {
-  var desk = Desk.open("start s\ngoal a -> accept\n# about a\n\ngoal b -> reject\n")
-  desk.press("l{clear_line}50\r")
+  var student = Student.new("start s\ngoal a -> accept\n# about a\n\ngoal b -> reject\n")
+  student.press("l{clear_line}50\r")
   expect read_file().ends_with("goal a -> accept\n# about a\n\ngoal b -> reject\n")
-  desk = Desk.open(read_file())
-  desk.press("g{down}k")
+  student = Student.open()
+  student.press("g{down}k")
   expect read_file().ends_with("goal b -> reject\ngoal a -> accept\n# about a\n\n")
 }
 
 test "a comment on a new line stays where it was when adding that line is undone" {
-  var desk = Desk.open("start s\ngoal a -> accept\ngoal b -> accept\n")
-  desk.press("gac -> accept\r")
+  var student = Student.new("start s\ngoal a -> accept\ngoal b -> accept\n")
+  student.press("gac -> accept\r")
   write_file(read_file().replace("goal c", "# about c\ngoal c"))
-  desk.press(each("", "r") + "uk")
+  student.press(each("", "r") + "uk")
   expect read_file().ends_with("goal b -> accept\ngoal a -> accept\n# about c\n")
 }
 
 test "a save and an undo keep the comments as an editor left them, with or without a reload" {
   heading = each("# Ada\n# Exercise 3\n", "# Exercise 4\n", "")
-  var desk = Desk.open("# Exercise 3\n" + increment)
-  desk.press("l{clear_line}50\r")
+  var student = Student.new("# Exercise 3\n" + increment)
+  student.press("l{clear_line}50\r")
   write_file(heading + increment.replace("10000", "50"))
-  expect not desk.press(each("", "r") + "l{clear_line}60\r").contains("Not saved")
+  expect not student.press(each("", "r") + "l{clear_line}60\r").contains("Not saved")
   expect read_file() == heading + increment.replace("10000", "60")
-  desk.press("uu")
+  student.press("uu")
   expect read_file() == heading + increment
 }
 
 test "a rule that was switched off elsewhere isn't switched on by a save, but is by undo" {
   rule = "rule carry 0 -> 1 S halt\n"
-  var desk = Desk.open(increment)
+  var student = Student.new(increment)
   write_file(increment.replace(rule, "# " + rule))
-  expect desk.press("l{clear_line}50\r").contains("Not saved: the file was changed elsewhere")
+  expect student.press("l{clear_line}50\r").contains("Not saved: the file was changed elsewhere")
   expect read_file() == increment.replace(rule, "# " + rule)
-  desk.press("ruyu")
+  student.press("ruyu")
   expect read_file() == increment.replace(rule, "{rule}# {rule}")
 }
 
 test "r on a file that's gone leaves the bench, and warns until it's saved or loaded" {
-  var desk = Desk.open(exercise)
+  var student = Student.new(exercise)
   Fs.files.clear()
-  desk.press("r")
-  desk.session.advance(10s)
-  screen = desk.press("u")
+  student.press("r")
+  student.wait(10s)
+  screen = student.press("u")
   expect screen.contains("2 of 3 pass") and screen.contains("The file is missing")
-  expect desk.workspace.app.past.is_empty() and not Fs.files.has("bench.tm")
+  expect student.app().past.is_empty() and not Fs.files.has("bench.tm")
 
   keys = each("l{clear_line}50\r", "r")
   if keys == "r" { write_file(exercise) }
-  expect not desk.press(keys).contains("The file is missing")
+  expect not student.press(keys).contains("The file is missing")
 }
 
 test "switching the first rule off and on again leaves the start state as it was" {
   file = "rule a 1 -> 1 R b\nrule b _ -> _ S accept\nexample 1 -> accept\n"
-  var desk = Desk.open(file)
+  var student = Student.new(file)
   write_file("# " + file)
-  desk.press("r\ta11 -> accept\r")
+  student.press("r\ta11 -> accept\r")
   expect read_file().contains("example 11") and not read_file().contains("start")
 
   write_file(read_file().replace("# ", ""))
-  expect desk.press("r").contains("1 of 2 pass") and desk.bench().machine.start == "a"
+  expect student.press("r").contains("1 of 2 pass") and student.bench().machine.start == "a"
 
   // The table's cursor stayed on b.
-  desk.press("\t\t\t{up}d")
-  expect desk.bench().machine.start == "a" and desk.bench().machine.rules.size == 1
+  student.press("\t\t\t{up}d")
+  expect student.bench().machine.start == "a" and student.bench().machine.rules.size == 1
   expect read_file().starts_with("start a\n")
 }
 
 test "switching the only rule off and on again leaves the start state as it was" {
-  var desk = Desk.open("# rule a 1 -> 1 R accept\n")
-  desk.press("\ta1 -> accept\r")
+  var student = Student.new("# rule a 1 -> 1 R accept\n")
+  student.press("\ta1 -> accept\r")
   write_file(read_file().replace("# ", ""))
-  expect desk.press("r").contains("1 of 1 pass")
+  expect student.press("r").contains("1 of 1 pass")
 }
 
 fn is_start_line(line: Str) -> Bool { line.words().first() == "start" }
@@ -265,20 +238,21 @@ fn without_start_line(file: Str) -> Text {
 test "a saved file opens as the bench, and only gains a start line if it needs one" {
   run_as_written()
   var rng = random.new(u64(each(0..100)))
-  var desk = Desk.open(["", "# start b\n", "rule b 1 -> 1 R a\nrule a 1 -> 1 R b\n"][rng.below(3)])
+  var student =
+    Student.new(["", "# start b\n", "rule b 1 -> 1 R a\nrule a 1 -> 1 R b\n"][rng.below(3)])
   for _ in 0..12 {
     state = ["a", "b", "start"][rng.below(3)]
     if rng.below(3) == 0 {
       // An editor adds the line or takes it away. If that changes the bench, it has to be loaded.
       write_file(["", "", " start\t{state}\n"][rng.below(3)] + without_start_line(read_file()))
-      if parse(read_file()) != desk.bench() or rng.below(2) == 0 { desk.press("r") }
+      if parse(read_file()) != student.bench() or rng.below(2) == 0 { student.press("r") }
     }
 
     had_line = has_start_line(read_file())
     rule = "{clear_line}{state} {rng.below(2)} -> 1 R a\r{escape}"
-    desk.press(["a{rule}", "\r{rule}", "d", "{down}s", "{up}s", "uy"][rng.below(6)])
-    needs_line = parse(without_start_line(read_file())) != desk.bench()
-    expect parse(read_file()) == desk.bench()
+    student.press(["a{rule}", "\r{rule}", "d", "{down}s", "{up}s", "uy"][rng.below(6)])
+    needs_line = parse(without_start_line(read_file())) != student.bench()
+    expect parse(read_file()) == student.bench()
     expect has_start_line(read_file()) == (had_line or needs_line)
   }
 }

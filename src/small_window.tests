@@ -9,62 +9,39 @@ import ./notation
 import ./plain_goal { random_goal }
 import ./report { Slot }
 import ./screen
-import ./student { clear_line, down, end, escape, home, increment, left, palindrome, right, up }
-import ./workspace { Workspace }
+import ./student {
+  Student, clear_line, down, end, escape, home, increment, left, page_down, page_up, palindrome,
+  paste, read_file, right, shift_tab, squeezed, up, write_file,
+}
 
 with Fs, Disk, FileInfo, FileControl = FakeDisk.new()
 
-type Window { workspace: Workspace, session: ui.Session }
-
-fn write_file(text: Str) { Fs.files["bench.tm"] = copy text.bytes }
-
-fn Window.open(file: Str, size: (Int, Int)) -> Window {
-  write_file(file)
-  Window { workspace: Workspace.open("bench.tm"), session: ui.Session.new(size) }
-}
-
-fn Window.frame(edit self) -> Frame {
-  @session.render((edit provider) => with ui.View = edit provider { @workspace.show() })
-}
-
-// Spaces and line breaks are cut down to one space, so that it doesn't matter where text wraps.
-fn squeezed(text: Str) -> Text { text.words().list().join(" ") }
-
-// Returns the screen after these keys, and after a turn of any trial.
-fn Window.press(edit self, keys: Str) -> ignorable Text {
-  _ = @frame()
-  @session.send_keys(keys, uses_alt: false)
-  _ = @frame()
-  @session.advance(100ms)
-  squeezed(@frame().text())
-}
-
 test "a short window shows the selected example, before and after it's opened" {
-  var window = Window.open(palindrome, each((80, 12), (80, 13), (120, 10)))
-  expect window.press("\t" + down.repeat(4)).contains("✗ fail aba")
-  expect window.press("\r").contains("Step 15 of 15")
-  expect window.press(escape).contains("✗ fail aba")
+  var student = Student.new(palindrome, each((80, 12), (80, 13), (120, 10)))
+  expect student.press("\t" + down.repeat(4)).contains("✗ fail aba")
+  expect student.press("\r").contains("Step 15 of 15")
+  expect student.press(escape).contains("✗ fail aba")
 }
 
 test "a short window shows the selected unused rule, and the table's selected row" {
-  var window = Window.open(palindrome, (60, 10))
-  expect window.press("\t\t\t").contains("want_a _ -> _ S accept")
-  expect window.press(down).contains("want_b a -> a S reject")
-  expect window.press("\t" + down.repeat(5)).contains("back a L back b L back _ R take")
+  var student = Student.new(palindrome, (60, 10))
+  expect student.press("\t\t\t").contains("want_a _ -> _ S accept")
+  expect student.press(down).contains("want_b a -> a S reject")
+  expect student.press("\t" + down.repeat(5)).contains("back a L back b L back _ R take")
 }
 
 test "a short window shows the selected missing rule" {
-  var window = Window.open(increment, (120, 10))
-  expect window.press("\t\t").contains("carry _ needed by 1 example")
+  var student = Student.new(increment, (120, 10))
+  expect student.press("\t\t").contains("carry _ needed by 1 example")
 }
 
 test "the selected example stays beside a warning, even when the window shrinks" {
-  var window = Window.open(palindrome, (80, 14))
+  var student = Student.new(palindrome, (80, 14))
   write_file(palindrome + "example bb -> accept\n")
-  window.press("l{clear_line}500\r\t")
+  student.press("l{clear_line}500\r\t")
   for size in [(80, 14), (60, 10)] {
-    window.session.resize(size)
-    screen = window.press("")
+    student.session.resize(size)
+    screen = squeezed(student.screen())
     expect screen.contains("✓ pass _ accept")
     expect screen.contains("Not saved: the file was changed elsewhere")
   }
@@ -72,11 +49,11 @@ test "the selected example stays beside a warning, even when the window shrinks"
 
 test "long warnings are cut short, so that each has some room and so does the selected row" {
   name = "long_name".repeat(each(1, 8, 20, 100))
-  var window = Window.open(palindrome, (60, 10))
+  var student = Student.new(palindrome, (60, 10))
   write_file(increment)
-  window.press("l{clear_line}500\rr")
+  student.press("l{clear_line}500\rr")
   write_file("rule {name} 1 -> 1 R a\n".repeat(2))
-  screen = window.press("l{clear_line}600\rr\t")
+  screen = squeezed(student.press("l{clear_line}600\rr\t"))
   for shown in [
     "✓ pass 0 halt 1",
     "A reload replaced unsaved edits. Undo brings them back, or quitting prints them.",
@@ -88,7 +65,7 @@ test "long warnings are cut short, so that each has some room and so does the se
 }
 
 // Brings up all four warnings.
-fn Window.raise_every_warning(edit self) {
+fn Student.raise_every_warning(edit self) {
   write_file(increment)
   @press("l{clear_line}500\rr")
   Fs.files.clear()
@@ -100,27 +77,27 @@ fn Window.raise_every_warning(edit self) {
 const every_warning = ["A reload replaced", "The file is missing.", "Not saved: ", "Not loaded: "]
 
 test "60 by 10 has room for the selected row and something of all four warnings" {
-  var window = Window.open(palindrome, (60, 10))
-  window.raise_every_warning()
-  screen = window.press("\t")
+  var student = Student.new(palindrome, (60, 10))
+  student.raise_every_warning()
+  screen = squeezed(student.press("\t"))
   expect screen.contains("✓ pass 0 halt 1") and every_warning.all(start => screen.contains(start))
 }
 
 test "a short window keeps its panel behind a prompt" {
-  var window = Window.open(palindrome, (120, 10))
-  expect window.press("\tl").contains("Examples: 4 of 5 pass")
+  var student = Student.new(palindrome, (120, 10))
+  expect student.press("\tl").contains("Examples: 4 of 5 pass")
 }
 
 test "d deletes nothing in a window that's too small for the selected row" {
-  var window = Window.open(palindrome, each((40, 1), (10, 24)))
-  window.press(each("d", "\td", "\t\t\td"))
-  expect Fs.files["bench.tm"] == palindrome
+  var student = Student.new(palindrome, each((40, 1), (10, 24)))
+  student.press(each("d", "\td", "\t\t\td"))
+  expect read_file() == palindrome
 }
 
 test "a window of 80 by 24 has all four panels" {
-  var window = Window.open(palindrome, (80, 24))
-  window.press("\t".repeat(each(0..4)))
-  lines = window.frame().text().lines()
+  var student = Student.new(palindrome)
+  student.press("\t".repeat(each(0..4)))
+  lines = student.frame().text().lines()
   for (row, title) in [(0, "Table"), (9, "Examples"), (19, "Missing"), (19, "Unused")] {
     expect lines[row].contains("╭ {title}")
   }
@@ -147,10 +124,10 @@ fn random_file(edit rng: random.Rng) -> Text {
 }
 
 // Brings up some of the three warnings, and returns them.
-fn Window.raise_warnings(edit self, edit rng: random.Rng) -> List<Text> {
+fn Student.raise_warnings(edit self, edit rng: random.Rng) -> List<Text> {
   var warnings = List<Text>()
   if rng.below(2) == 0 {
-    write_file("start elsewhere\n" + Fs.files["bench.tm"].utf8_lossy())
+    write_file("start elsewhere\n" + read_file())
     @press("l{clear_line}21\rr")
     warnings.push(
       "A reload replaced unsaved edits. Undo brings them back, or quitting prints them."
@@ -176,12 +153,12 @@ fn Window.raise_warnings(edit self, edit rng: random.Rng) -> List<Text> {
 }
 
 // Moves about without an edit, and returns how many panels further on the focus should be.
-fn Window.wander(edit self, edit rng: random.Rng) -> Int {
+fn Student.wander(edit self, edit rng: random.Rng) -> Int {
   (keys, tabs) = match rng.below(8) {
     0..=1 => ("\t", 1)
-    2 => ("\x1b[Z", 3)
-    3 => ([up, left, home, "\x1b[5~"][rng.below(4)], 0)
-    4 => ([end, "\x1b[6~"][rng.below(2)], 0)
+    2 => (shift_tab, 3)
+    3 => ([up, left, home, page_up][rng.below(4)], 0)
+    4 => ([end, page_down][rng.below(2)], 0)
     5 => ([down, right][rng.below(2)].repeat(rng.below(9)), 0)
     6 => ("\r" + escape, 0)
     else => ("?" + escape, 0)
@@ -209,9 +186,9 @@ fn highlights(frame: Frame, words: Str) -> Bool {
 }
 
 // Whether the screen has what's selected in this panel. It's none if the panel is empty.
-fn Window.shows_selection(edit self, panel: Str) -> Bool? {
+fn Student.shows_selection(edit self, panel: Str) -> Bool? {
   frame = @frame()
-  app = @workspace.app
+  app = @app()
   (report, machine) = (app.report, app.report.bench.machine)
   match panel {
     "table" => {
@@ -250,38 +227,38 @@ fn Window.shows_selection(edit self, panel: Str) -> Bool? {
 test "from 60 by 10 up, the selected row and every warning are shown, and Tab goes round" {
   run_as_written()
   var rng = random.new(u64(each(0..150)))
-  var window = Window.open(random_file(edit rng), (80, 24)), focus = 0
-  warnings = window.raise_warnings(edit rng)
+  var student = Student.new(random_file(edit rng)), focus = 0
+  warnings = student.raise_warnings(edit rng)
   for turn in 0..20 {
     if turn % 3 == 0 {
-      window.session.resize((60 + rng.below(3) * rng.below(40), 10 + rng.below(15)))
+      student.session.resize((60 + rng.below(3) * rng.below(40), 10 + rng.below(15)))
     }
 
-    if turn == 10 { window.session.resize((60, 10)) }
-    if turn % 2 == 0 { focus = (focus + window.wander(edit rng)) % panels.size }
-    expect window.shows_selection(panels[focus]) != false
-    expect window.session.focused_name() == panels[focus]
-    for warning in warnings { expect squeezed(window.frame().text()).contains(warning) }
+    if turn == 10 { student.session.resize((60, 10)) }
+    if turn % 2 == 0 { focus = (focus + student.wander(edit rng)) % panels.size }
+    expect student.shows_selection(panels[focus]) != false
+    expect student.session.focused_name() == panels[focus]
+    for warning in warnings { expect squeezed(student.frame().text()).contains(warning) }
   }
 }
 
 test "in a window of any size, d only deletes what's on the screen" {
   run_as_written()
   var rng = random.new(u64(each(0..150)))
-  var window = Window.open(random_file(edit rng), (80, 24)), focus = 0
-  _ = window.raise_warnings(edit rng)
+  var student = Student.new(random_file(edit rng)), focus = 0
+  _ = student.raise_warnings(edit rng)
   for _ in 0..12 {
-    focus = (focus + window.wander(edit rng)) % panels.size
+    focus = (focus + student.wander(edit rng)) % panels.size
     columns = 1 + rng.below(80)
-    window.session.resize((columns, 1 + rng.below(24)))
-    is_shown = window.shows_selection(panels[focus]) == true
+    student.session.resize((columns, 1 + rng.below(24)))
+    is_shown = student.shows_selection(panels[focus]) == true
 
-    before = window.workspace.app
+    before = copy student.app()
     slot = before.cursor()
     has_rule = before.report.bench.machine.find(slot.state, slot.symbol) is not none
     can_delete = panels[focus] != "missing" and (panels[focus] != "table" or has_rule)
-    window.press("d")
-    has_deleted = window.workspace.app.report.bench != before.report.bench
+    student.press("d")
+    has_deleted = student.bench() != before.report.bench
     if has_deleted { expect is_shown }
 
     // It would be easy to pass that by never deleting anything.
@@ -299,8 +276,8 @@ fn random_file_with_goals(edit rng: random.Rng) -> Text {
 }
 
 // Moves about without an edit, and returns the panel that should have the focus.
-fn Window.wander_in_goals(edit self, edit focus: Size, edit rng: random.Rng) -> Text {
-  keys = ["\t", "\t", up, down, home, end, "\x1b[6~"][rng.below(7)]
+fn Student.wander_in_goals(edit self, edit focus: Size, edit rng: random.Rng) -> Text {
+  keys = ["\t", "\t", up, down, home, end, page_down][rng.below(7)]
   @press(keys)
   if keys == "\t" { focus = 1 - focus }
   goal_panels[focus]
@@ -309,20 +286,21 @@ fn Window.wander_in_goals(edit self, edit focus: Size, edit rng: random.Rng) -> 
 test "from 60 by 10 up, the goals' screen shows the selected row, every warning and the counts" {
   run_as_written()
   var rng = random.new(u64(each(0..60)))
-  var window = Window.open(random_file_with_goals(edit rng), (80, 24)), focus: Size = 0
-  warnings = window.raise_warnings(edit rng)
-  window.press("g")
+  var student = Student.new(random_file_with_goals(edit rng)), focus: Size = 0
+  warnings = student.raise_warnings(edit rng)
+  student.press("g")
+  student.wait()
   for turn in 0..10 {
     size = (60 + rng.below(3) * rng.below(40), 10 + rng.below(15))
-    window.session.resize(if turn % 3 == 0 { (60, 10) } else { size })
-    panel = window.wander_in_goals(edit focus, edit rng)
-    expect window.shows_selection(panel) != false and window.session.focused_name() == panel
+    student.session.resize(if turn % 3 == 0 { (60, 10) } else { size })
+    panel = student.wander_in_goals(edit focus, edit rng)
+    expect student.shows_selection(panel) != false and student.session.focused_name() == panel
 
-    shown = squeezed(window.frame().text())
+    shown = squeezed(student.frame().text())
     for warning in warnings { expect shown.contains(warning) }
 
     // All three warnings can leave room for nothing but the panel.
-    if window.workspace.app.trial is some(trial) and warnings.size < 3 {
+    if student.app().trial is some(trial) and warnings.size < 3 {
       expect shown.contains(
         "{trial.passed} pass, {trial.failed} fail, {trial.undecided} undecided, {trial.skipped} skipped"
       )
@@ -333,24 +311,27 @@ test "from 60 by 10 up, the goals' screen shows the selected row, every warning 
 test "in a window of any size, d only deletes a goal that's on the screen" {
   run_as_written()
   var rng = random.new(u64(each(0..60)))
-  var window = Window.open(random_file_with_goals(edit rng), (80, 24)), focus: Size = 0
-  _ = window.raise_warnings(edit rng)
-  window.press("g")
+  var student = Student.new(random_file_with_goals(edit rng)), focus: Size = 0
+  _ = student.raise_warnings(edit rng)
+  student.press("g")
+  student.wait()
   for _ in 0..12 {
-    panel = window.wander_in_goals(edit focus, edit rng)
+    panel = student.wander_in_goals(edit focus, edit rng)
     columns = 1 + rng.below(80)
-    window.session.resize((columns, 1 + rng.below(24)))
-    is_shown = panel == "goals" and window.shows_selection(panel) == true
+    student.session.resize((columns, 1 + rng.below(24)))
+    is_shown = panel == "goals" and student.shows_selection(panel) == true
 
-    before = window.workspace.app.report.bench
-    window.press("d")
-    expect (window.workspace.app.report.bench != before) == is_shown
+    before = student.bench()
+    student.press("d")
+    student.wait(100ms)  // The trial starts afresh, and the warnings stay.
+    expect (student.bench() != before) == is_shown
   }
 }
 
 test "counts that need two rows are all shown at 60 by 10" {
-  var window = Window.open("rule s a -> a S accept\ngoal $w -> accept\ntapes ab 10", (60, 10))
-  shown = window.press("g\t")
+  var student = Student.new("rule s a -> a S accept\ngoal $w -> accept\ntapes ab 10", (60, 10))
+  student.press("g\t")
+  shown = squeezed(student.wait())
   expect shown.contains("Tried 2,047 tapes: 1,023 pass, 1,024 fail, 0 undecided, 0 skipped")
   expect shown.contains("✗ fail _ accept")
 }
@@ -358,56 +339,54 @@ test "counts that need two rows are all shown at 60 by 10" {
 const extended = increment + "rule carry _ -> 1 S halt\nexample 11 -> halt 100\n"
 const question = "The version loaded from the file will be lost. y goes ahead"
 
-fn Window.after_reload(size: (Int, Int), keys: Str) -> Window {
-  var window = Window.open(increment, size)
-  window.press(keys)
+fn Student.after_reload(size: (Int, Int), keys: Str) -> Student {
+  var student = Student.new(increment, size)
+  student.press(keys)
   write_file(extended)
-  window.press("r")
-  window
+  student.press("r")
+  student
 }
 
-fn Window.holds(self, file: Str) -> Bool {
-  @workspace.app.report.bench == bench_text.parse(file)
-    and bench_text.parse(Fs.files["bench.tm"].utf8_lossy()) == bench_text.parse(file)
+fn Student.holds(self, file: Str) -> Bool {
+  @bench() == bench_text.parse(file) and bench_text.parse(read_file()) == bench_text.parse(file)
 }
 
 test "undoing a reload asks first, and undoing an edit doesn't" {
   keys = each("\t", "g")
-  var window = Window.after_reload(each((80, 24), (60, 10)), keys)
-  window.press("l{clear_line}50\r")
+  var student = Student.after_reload(each((80, 24), (60, 10)), keys)
+  student.press("l{clear_line}50\r")
   for is_asked in [false, true, false, true] {
-    screen = window.press("u")
-    expect screen.contains(question) == is_asked and window.holds(extended)
+    screen = squeezed(student.press("u"))
+    expect screen.contains(question) == is_asked and student.holds(extended)
     expect screen.contains(if keys == "g" { "Goals" } else { "4 of 4 pass (step limit 10,000)" })
   }
 
-  screen = window.press("y")
-  expect not screen.contains(question) and window.holds(increment)
+  screen = squeezed(student.press("y"))
+  expect not screen.contains(question) and student.holds(increment)
   expect keys == "g" or screen.contains("2 of 3 pass")
 }
 
 test "the question stays until a key answers it, and any key but y does nothing else" {
-  var window = Window.after_reload((80, 24), each("", "\t", "\t\r", "g"))
-  before = window.press("")
-  window.press("u")
-  window.session.advance(1h)
-  expect window.press("").contains(question)
+  var student = Student.after_reload((80, 24), each("", "\t", "\t\r", "g"))
+  before = student.screen()
+  student.press("u")
+  expect squeezed(student.wait(1h)).contains(question)
   write_file(increment)
-  key = each("u", "q", "r", "d", "l", "?", "Y", "\r", "\t", escape, down, "\x1b[200~y\x1b[201~")
-  expect window.press(key) == before and not window.session.has_quit()
+  key = each("u", "q", "r", "d", "l", "?", "Y", "\r", "\t", escape, down, paste("y"))
+  expect student.press(key) == before and not student.session.has_quit()
 }
 
 test "60 by 10 shows the whole question, the selected row and something of every warning" {
-  var window = Window.open(palindrome, (60, 10))
-  window.raise_every_warning()
-  screen = window.press("\tuu")
+  var student = Student.new(palindrome, (60, 10))
+  student.raise_every_warning()
+  screen = squeezed(student.press("\tuu"))
   expect screen.contains(question + ", and any other key cancels.")
   expect screen.contains("✓ pass 0 halt 1") and every_warning.all(start => screen.contains(start))
 }
 
 test "a reload of new comments or a new layout is nothing to undo" {
-  var window = Window.open(increment, (80, 24))
-  window.press("l{clear_line}50\r")
+  var student = Student.new(increment)
+  student.press("l{clear_line}50\r")
   write_file("# Ada\n" + increment.replace("10000", "  50").replace("\n\n", "\n"))
-  expect not window.press("ru").contains(question) and window.holds(increment)
+  expect not squeezed(student.press("ru")).contains(question) and student.holds(increment)
 }
