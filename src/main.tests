@@ -5,7 +5,7 @@ import system { FakeDisk, FakeEnv, FakeLog, FakeStdin, FakeStdout }
 import tasks
 import unix { FakeTerminal }
 import ./bench_text
-import ./student { clear_line, increment }
+import ./student { Student, clear_line, ctrl_c, increment, read_file, write_file }
 
 with Env = FakeEnv { vars: Map(), arguments: ["bench.tm"] },
   Fs, Disk, FileInfo, FileControl = FakeDisk.new(),
@@ -25,7 +25,7 @@ test "q quits, and the terminal is put back" {
 
 test "Ctrl-C isn't a success" {
   run_as_written()
-  Stdin.after(1s, "\x03")
+  Stdin.after(1s, ctrl_c)
   expect main() == 130
 }
 
@@ -43,8 +43,8 @@ test "it says so if there's no terminal" {
 
 test "a file that isn't a bench is refused and left alone" {
   run_as_written()
-  Fs.files["bench.tm"] = copy "limit 5\nshopping list".bytes
-  expect main() == 1 and Fs.files["bench.tm"] == "limit 5\nshopping list"
+  write_file("limit 5\nshopping list")
+  expect main() == 1 and read_file() == "limit 5\nshopping list"
   expect Log.lines.any(line => line.contains("turing: line 2: Expected start"))
 }
 
@@ -65,8 +65,8 @@ test "a file with a bad goal or bad tapes is refused and left alone" {
     "goal $a $b $c $d $e -> accept",
     "goal -> accept",
   )
-  Fs.files["bench.tm"] = copy text.bytes
-  expect main() == 1 and Fs.files["bench.tm"] == text
+  write_file(text)
+  expect main() == 1 and read_file() == text
   expect Log.lines.any(line => line.contains("turing: line {text.lines().size}: "))
 }
 
@@ -79,8 +79,8 @@ test "comments count as lines, and only a whole line that begins with # is one" 
     ("// note", "A comment begins with #."),
     ("\x0c# after a form feed", "line 1: Expected start"),
   )
-  Fs.files["bench.tm"] = copy text.bytes
-  expect main() == 1 and Fs.files["bench.tm"] == text
+  write_file(text)
+  expect main() == 1 and read_file() == text
   expect Log.lines.any(line => line.contains(reason))
 }
 
@@ -88,7 +88,9 @@ const first_rule = "\r1 R halt\r"
 const first_lines = "limit 10000\n\nrule start _ -> 1 R halt\n\n"
 const first_file = "start start\n" + first_lines
 
-fn saved() -> Text { (Fs.files.get("bench.tm") else return "").utf8_lossy() }
+fn saved() -> Text {
+  if Fs.files.has("bench.tm") { read_file() } else { "" }
+}
 
 // Runs main, and calls `interfere` when two seconds have passed.
 fn main_with(interfere: concurrent fn()) -> u8 {
@@ -111,7 +113,7 @@ test "an edit is saved while the program is still running" {
 
 test "a last edit is saved, however the program is left" {
   run_as_written()
-  Stdin.after(1s, first_rule + each("q", "\x03", ""))
+  Stdin.after(1s, first_rule + each("q", ctrl_c, ""))
   Signals.after(1010ms, :hup)
   _ = main()
   expect saved() == first_file
@@ -127,7 +129,7 @@ test "work that can't be saved is printed at the end" {
 
 test "unsaved work is printed with the comments, which can't control the terminal" {
   run_as_written()
-  Fs.files["bench.tm"] = copy "\t# Zoë → 繰り\x1b[2J".bytes
+  write_file("\t# Zoë → 繰り\x1b[2J")
   Fs.free_bytes = 0
   Stdin.after(1s, first_rule)
   Stdin.after(2s, each("q", "rq"))
@@ -136,7 +138,7 @@ test "unsaved work is printed with the comments, which can't control the termina
 
 test "a comment that's added during a sitting is still there after the last edit" {
   Stdin.after(3s, first_rule + "q")
-  expect main_with(() => Fs.files["bench.tm"] = copy "# Ada".bytes) == 0
+  expect main_with(() => write_file("# Ada")) == 0
   expect saved() == "# Ada\n" + first_lines
 }
 
@@ -144,21 +146,21 @@ test "after a change elsewhere, r takes that version, and then u and y take the 
   (keys, code, kept) = each(("q", 1, "limit 7"), ("rq", 1, "limit 7"), ("ruyq", 0, first_lines))
   Stdin.after(3s, first_rule)
   Stdin.after(4s, keys)
-  expect main_with(() => Fs.files["bench.tm"] = copy "limit 7".bytes) == code
+  expect main_with(() => write_file("limit 7")) == code
   expect saved() == kept and Stdout.out.contains("changed elsewhere")
 }
 
 test "Ctrl-C quits while undo is asking, and leaves the version that was loaded" {
   Stdin.after(3s, "ru")
-  Stdin.after(4s, "\x03")
-  expect main_with(() => Fs.files["bench.tm"] = copy "limit 7".bytes) == 130
+  Stdin.after(4s, ctrl_c)
+  expect main_with(() => write_file("limit 7")) == 130
   expect saved() == "limit 7"
 }
 
 test "reloading a file that has a mistake says where it is" {
   Stdin.after(3s, "r")
   Stdin.after(4s, "q")
-  expect main_with(() => Fs.files["bench.tm"] = copy "limit 0".bytes) == 0
+  expect main_with(() => write_file("limit 0")) == 0
   expect saved() == "limit 0" and Stdout.out.contains("Not loaded: line 1")
 }
 
@@ -178,7 +180,7 @@ test "a save that failed is tried again while the program is still running" {
 
 test "unsaved work that a reload replaced is printed at the end" {
   run_as_written()
-  Fs.files["bench.tm"] = copy "start start".bytes
+  write_file("start start")
   Fs.free_bytes = 0
   Stdin.after(1s, first_rule)
   Stdin.after(2s, "r")
@@ -190,7 +192,7 @@ test "unsaved work that a reload replaced is printed at the end" {
 test "a reload leaves nothing to print if the work had been saved" {
   Stdin.after(1s, first_rule)
   Stdin.after(3s, "rq")
-  expect main_with(() => Fs.files["bench.tm"] = copy "limit 7".bytes) == 0
+  expect main_with(() => write_file("limit 7")) == 0
   expect saved() == "limit 7" and not Stdout.out.contains("unsaved")
 }
 
@@ -198,7 +200,7 @@ const signed = "# Ada\n" + increment
 const set_limit = "l{clear_line}50\r"
 
 test "after r on a file that's gone, quitting prints the bench with its comments" {
-  Fs.files["bench.tm"] = copy signed.bytes
+  write_file(signed)
   Stdin.after(3s, "r")
   Stdin.after(13s, each("q", "uq"))
   expect main_with(() => Fs.files.clear()) == 1
@@ -207,7 +209,7 @@ test "after r on a file that's gone, quitting prints the bench with its comments
 
 test "after r on a file that's gone, the next edit or undo writes it again with its comments" {
   (before, after, limit) = each(("", set_limit, "50"), (set_limit, "u", "10000"))
-  Fs.files["bench.tm"] = copy signed.bytes
+  write_file(signed)
   Stdin.after(1s, before + "\t")
   Stdin.after(3s, "r{after}q")
   expect main_with(() => Fs.files.clear()) == 0
@@ -240,13 +242,13 @@ test "r leaves a new bench's first edit on the screen, if that couldn't be saved
 }
 
 test "a bench whose file was gone is printed with its own comments if another takes its place" {
-  Fs.files["bench.tm"] = copy signed.bytes
+  write_file(signed)
   Stdin.after(3s, "r")
   Stdin.after(5s, "rq")
   code = main_with(() => {
     Fs.files.clear()
     _ = tasks.sleep(2s)
-    Fs.files["bench.tm"] = copy "limit 7".bytes
+    write_file("limit 7")
   })
 
   expect code == 1 and Stdout.out.contains(signed) and saved() == "limit 7"
@@ -268,63 +270,50 @@ type Event =
 // A student at work. `owed` has the line of each example or comment that she, or somebody with an
 // editor, has added, and that she hasn't taken off the screen with undo. For an editor's examples,
 // which are the ones that accept, she also has to agree that they'll be lost.
-type Sitting { workspace: Workspace, session: ui.Session, owed: List<Text> = [] }
+type Model { student: Student, owed: List<Text> = [] }
 
-fn Sitting.open() -> Sitting {
-  var sitting = Sitting { workspace: Workspace.open("bench.tm"), session: ui.Session.new((80, 24)) }
-  sitting.draw()
-  sitting.press("\t")
-  sitting
+fn Model.open() -> Model {
+  var student = Student.open()
+  student.press("\t")
+  Model { student }
 }
 
-fn Sitting.draw(edit self) -> ignorable Text {
-  @session.render((edit provider) => with ui.View = edit provider { @workspace.show() }).text()
-}
+fn Model.bench_text(self) -> Text { bench_text.format(@student.bench()) }
 
-fn Sitting.press(edit self, keys: Str) -> ignorable Text {
-  @session.send_keys(keys)
-  @draw()
-}
-
-fn Sitting.bench_text(self) -> Text { bench_text.format(@workspace.app.report.bench) }
-
-fn Sitting.add_in_editor(edit self, line: Str) {
+fn Model.add_in_editor(edit self, line: Str) {
   // Whoever writes a file afresh decides which comments it has.
   if not Fs.files.has("bench.tm") { @owed.retain(owed => not owed.starts_with("#")) }
-  Fs.files["bench.tm"] = concat([saved(), line])
+  write_file(saved() + line)
   @owed.push(line)
 }
 
 // `number` makes the event's example differ from all the others.
-fn Sitting.go_through(edit self, event: Event, number: Int) {
+fn Model.go_through(edit self, event: Event, number: Int) {
   example = "{number} -> halt"
   match event {
     :add => {
-      @press("a{example}\r")
+      @student.press("a{example}\r")
       @owed.push("example {example}\n")
     }
     :undo | :undo_and_agree => {
       before = @bench_text()
-      has_agreed = @press("u").contains("will be lost") and event is :undo_and_agree
-      @press(if has_agreed { "y" } else { "n" })
+      has_agreed = @student.press("u").contains("will be lost") and event is :undo_and_agree
+      @student.press(if has_agreed { "y" } else { "n" })
       after = @bench_text()
       @owed.retain(line => {
         is_undone = before.contains(line) and not after.contains(line)
         not is_undone or (line.contains("accept") and not has_agreed)
       })
     }
-    :reload => @press("r")
-    :wait => {
-      @session.advance(6s)
-      @draw()
-    }
+    :reload => @student.press("r")
+    :wait => @student.wait(6s)
     :add_elsewhere => @add_in_editor("example {number} -> accept\n")
     :comment => @add_in_editor("# note {number}\n")
     :lose_file => {
       // The bench can only answer for what it has seen, and only notices the loss if it looks.
-      @press("r")
+      @student.press("r")
       Fs.files.clear()
-      @press("r")
+      @student.press("r")
     }
     :fill_disk => Fs.free_bytes = 0
     :break_syncs => Fs.syncs_before_failure = 1  // The next save fails when it's nearly done.
@@ -334,14 +323,14 @@ fn Sitting.go_through(edit self, event: Event, number: Int) {
 
 test "whatever happens, work that wasn't undone ends up saved or printed" {
   run_as_written()
-  var rng = random.new(u64(each(0..200))), sitting = Sitting.open()
+  var rng = random.new(u64(each(0..200))), model = Model.open()
   for number in 0..12 {
-    sitting.go_through(Event.all[rng.below(Event.all.size)], number)
+    model.go_through(Event.all[rng.below(Event.all.size)], number)
   }
 
-  is_all_saved = save_or_print(edit sitting.workspace)
+  is_all_saved = save_or_print(edit model.student.workspace)
   expect is_all_saved == Stdout.out.is_empty()
-  for line in sitting.owed { expect saved().contains(line) or Stdout.out.contains(line) }
+  for line in model.owed { expect saved().contains(line) or Stdout.out.contains(line) }
 }
 
 test "if nobody else changes the file, it catches up with the screen once the disk works" {
@@ -356,17 +345,17 @@ test "if nobody else changes the file, it catches up with the screen once the di
     :break_syncs,
     :mend_disk,
   ]
-  var rng = random.new(u64(each(0..200))), sitting = Sitting.open()
-  for number in 0..12 { sitting.go_through(events[rng.below(events.size)], number) }
-  for event in [Event.mend_disk, :wait] { sitting.go_through(event, 0) }
-  expect bench_text.parse(saved()) == sitting.workspace.app.report.bench
+  var rng = random.new(u64(each(0..200))), model = Model.open()
+  for number in 0..12 { model.go_through(events[rng.below(events.size)], number) }
+  for event in [Event.mend_disk, :wait] { model.go_through(event, 0) }
+  expect bench_text.parse(saved()) == model.student.bench()
 }
 
 test "each edit and undo is in the file before any time has passed" {
   run_as_written()
-  var rng = random.new(u64(each(0..20))), sitting = Sitting.open()
+  var rng = random.new(u64(each(0..20))), model = Model.open()
   for number in 0..12 {
-    sitting.go_through([Event.add, :undo][rng.below(2)], number)
-    expect bench_text.parse(saved()) == sitting.workspace.app.report.bench
+    model.go_through([Event.add, :undo][rng.below(2)], number)
+    expect bench_text.parse(saved()) == model.student.bench()
   }
 }

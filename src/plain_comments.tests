@@ -1,9 +1,9 @@
 // A plain model of where each comment belongs, against the file after every edit of a sitting.
 import random
 import system { FakeDisk }
-import extra/term_ui as ui
-import ./student { clear_line, down, escape, home, left, right, up }
-import ./workspace { Workspace }
+import ./student {
+  Student, clear_line, down, escape, home, left, read_file, right, shift_tab, up, write_file,
+}
 
 with Fs, Disk, FileInfo, FileControl = FakeDisk.new()
 
@@ -12,18 +12,14 @@ type Kind = rule | example | goal
 // A line and its comments, which all differ. `text` is none once it's deleted.
 data Line { number: Int, kind: Kind, text: Text?, above: Text = "", below: Text = "" }
 
-type Desk {
-  workspace: Workspace,
-  session: ui.Session,
+// What the student's file should hold.
+type Model {
+  student: Student,
   lines: List<Line>,
   past: List<List<Line>> = [],
   // Nothing says whose these are, since their lines were deleted in an earlier sitting.
   strays: List<Text> = [],
 }
-
-fn write_file(text: Str) { Fs.files["bench.tm"] = copy text.bytes }
-
-fn read_file() -> Text { Fs.files["bench.tm"].utf8_lossy() }
 
 fn file_of(lines: [Line]) -> Text {
   var file = "# Ada\nstart a\nlimit 5\n"
@@ -50,11 +46,9 @@ fn random_text(kind: Kind, others: [Line], edit rng: random.Rng) -> Text {
   }
 }
 
-fn Desk.open(take lines: List<Line>) -> Desk {
-  Desk { workspace: Workspace.open("bench.tm"), session: ui.Session.new((60, 10)), lines }
-}
+fn Model.open(take lines: List<Line>) -> Model { Model { student: Student.open((60, 10)), lines } }
 
-fn Desk.at_random(edit rng: random.Rng) -> Desk {
+fn Model.at_random(edit rng: random.Rng) -> Model {
   var lines = List<Line>()
   for number in 0..10 {
     kind = Kind.all[rng.below(3)]
@@ -64,39 +58,32 @@ fn Desk.at_random(edit rng: random.Rng) -> Desk {
   }
 
   write_file(file_of(lines))
-  Desk.open(lines)
-}
-
-fn Desk.press(edit self, keys: Str) {
-  for pressed in ["", keys] {
-    @session.send_keys(pressed, uses_alt: false)
-    _ = @session.render((edit provider) => with ui.View = edit provider { @workspace.show() })
-  }
+  Model.open(lines)
 }
 
 // Goes from the table to this kind's panel, types the keys and comes back.
-fn Desk.press_in(edit self, kind: Kind, keys: Str) {
-  @press(match kind {
+fn Model.press_in(edit self, kind: Kind, keys: Str) {
+  @student.press(match kind {
     :rule => "{keys}"
-    :example => "\t{keys}\x1b[Z"
+    :example => "\t{keys}{shift_tab}"
     :goal => "g{keys}{escape}"
   })
 }
 
 // The keys that select a line, which is at `row` among those of its kind.
-fn Desk.way_to(self, line: Line, row: Size) -> Text {
+fn Model.way_to(self, line: Line, row: Size) -> Text {
   if line.kind is not :rule { return home + down.repeat(row) }
-  report = @workspace.app.report
+  report = @student.app().report
   rule = report.bench.machine.rules[row]
   y = report.states.find(rule.state) else panic("it has no row")
   x = report.symbols.find(rule.reads) else panic("it has no column")
-  up.repeat(@workspace.app.selected.row)
-    + left.repeat(@workspace.app.selected.column)
+  up.repeat(@student.app().selected.row)
+    + left.repeat(@student.app().selected.column)
     + down.repeat(y)
     + right.repeat(x)
 }
 
-fn Desk.edit_at_random(edit self, number: Int, edit rng: random.Rng) {
+fn Model.edit_at_random(edit self, number: Int, edit rng: random.Rng) {
   before = copy @lines
   kind = Kind.all[rng.below(3)]
   rows = List
@@ -115,7 +102,7 @@ fn Desk.edit_at_random(edit self, number: Int, edit rng: random.Rng) {
 }
 
 // `rows` has the index of each line of one kind that's still there.
-fn Desk.edit_line(edit self, rows: [Int], row: Size, edit rng: random.Rng) {
+fn Model.edit_line(edit self, rows: [Int], row: Size, edit rng: random.Rng) {
   at = rows[row]
   line = copy @lines[at]
   way = @way_to(line, row)
@@ -137,16 +124,16 @@ fn Desk.edit_line(edit self, rows: [Int], row: Size, edit rng: random.Rng) {
   }
 }
 
-fn Desk.start_again(edit self) {
+fn Model.start_again(edit self) {
   var strays = copy @strays
   for line in @lines.filter(line => line.text is none) {
     strays.extend((line.above + line.below).lines().map(comment => copy comment))
   }
 
-  self = Desk { ..Desk.open(@lines.filter(line => line.text is not none)), strays }
+  self = Model { ..Model.open(@lines.filter(line => line.text is not none)), strays }
 }
 
-fn Desk.expect_file(self) {
+fn Model.expect_file(self) {
   file = read_file()
   lines = file.lines().map(line => copy line)
   expect lines.filter(line => not line.is_empty() and not @strays.has(line))
@@ -163,31 +150,30 @@ fn Desk.expect_file(self) {
 
 test "a comment stays with its line through edits, moves, undos, reloads and failed saves" {
   run_as_written()
-  var rng = random.new(u64(each(0..100))), desk = Desk.at_random(edit rng)
+  var rng = random.new(u64(each(0..100))), model = Model.at_random(edit rng)
   for turn in 0..8 {
     // Some edits may pile up unsaved, or reach the file and still be called failures.
     if rng.below(4) == 0 { Fs.free_bytes = 0 }
     if rng.below(4) == 0 { Fs.syncs_before_failure = 1 }
     for step in 0..1 + rng.below(3) {
-      if rng.below(3) == 0 and desk.past.pop() is some(lines) {
-        desk.press("u")
-        desk.lines = lines
+      if rng.below(3) == 0 and model.past.pop() is some(lines) {
+        model.student.press("u")
+        model.lines = lines
       } else {
-        desk.edit_at_random(10 + 3 * turn + step, edit rng)
+        model.edit_at_random(10 + 3 * turn + step, edit rng)
       }
     }
 
     (Fs.free_bytes, Fs.syncs_before_failure) = (1_000_000, none)
-    desk.session.advance(6s)
-    desk.press("")
-    desk.expect_file()
+    model.student.wait(6s)
+    model.expect_file()
 
     if rng.below(3) == 0 {
       write_file("# turn {turn}\n" + read_file())
-      desk.strays.push("# turn {turn}")
+      model.strays.push("# turn {turn}")
     }
 
-    if rng.below(3) == 0 { desk.press("r") }
-    if rng.below(8) == 0 { desk.start_again() }
+    if rng.below(3) == 0 { model.student.press("r") }
+    if rng.below(8) == 0 { model.start_again() }
   }
 }

@@ -1,7 +1,6 @@
 // A student works on an open example, and the screen is checked after all that she does.
 import random
 import system { FakeDisk }
-import extra/tui { Frame }
 import ./bench { Bench }
 import ./bench_text
 import ./example { Example }
@@ -11,7 +10,10 @@ import ./notation
 import ./outcome { Outcome }
 import ./plain_replay { Scene, Shown }
 import ./plain_strip { plain_extent }
-import ./student { clear_line, end, escape, home, left, right }
+import ./student {
+  Student, backspace, clear_line, end, escape, home, left, page_down, page_up, read_file, right,
+  write_file,
+}
 import ./tape { Move }
 
 with Fs, Disk, FileInfo, FileControl = FakeDisk.new()
@@ -31,43 +33,19 @@ type Action =
   | undo
   | reload
 
-// `benches`, `step` and `first_cell` are a model of what the workspace should be showing.
-type Desk {
-  workspace: Workspace,
-  session: ui.Session,
-  benches: List<Bench>,
-  step: Int = 0,
-  first_cell: Int? = none,
+// What the student's open example should be showing.
+type Model { student: Student, benches: List<Bench>, step: Int = 0, first_cell: Int? = none }
+
+fn Model.open(bench: Bench, size: (Int, Int)) -> Model {
+  var model = Model { student: Student.new(bench_text.format(bench), size), benches: [bench] }
+  model.student.press("\t\r")
+  model.step = model.scene().last_step
+  model
 }
 
-fn write_file(bench: Bench) { Fs.files["bench.tm"] = bench_text.format(bench).into_bytes() }
+fn Model.bench(self) -> Bench { @benches[@benches.size - 1] }
 
-fn Desk.open(bench: Bench, size: (Int, Int)) -> Desk {
-  write_file(bench)
-  var desk = Desk {
-    workspace: Workspace.open("bench.tm"),
-    session: ui.Session.new(size),
-    benches: [bench],
-  }
-
-  desk.press("\t\r")
-  desk.step = desk.scene().last_step
-  desk
-}
-
-fn Desk.frame(edit self) -> Frame {
-  @session.render((edit provider) => with ui.View = edit provider { @workspace.show() })
-}
-
-fn Desk.press(edit self, keys: Str) {
-  _ = @frame()
-  @session.send_keys(keys, uses_alt: false)
-  _ = @frame()
-}
-
-fn Desk.bench(self) -> Bench { @benches[@benches.size - 1] }
-
-fn Desk.scene(self) -> Scene {
+fn Model.scene(self) -> Scene {
   bench = @bench()
   setup = bench.setup(bench.examples[0])
   last_step = Outcome.of(setup, bench.step_limit).steps
@@ -75,38 +53,45 @@ fn Desk.scene(self) -> Scene {
 }
 
 // The tape follows the head again after each of these.
-fn Desk.go_to(edit self, step: Int, keys: Str) {
-  @press(keys)
+fn Model.go_to(edit self, step: Int, keys: Str) {
+  @student.press(keys)
   @step = step.clamp(0, @scene().last_step)
   @first_cell = none
 }
 
-fn Desk.change_to(edit self, bench: Bench, keys: Str) {
-  if bench == @bench() { return @press(keys) }
+fn Model.change_to(edit self, bench: Bench, keys: Str) {
+  if bench == @bench() {
+    @student.press(keys)
+    return
+  }
+
   @benches.push(bench)
   @go_to(@step, keys)
 }
 
 // The tape scrolls until one blank shows beyond its end.
-fn Desk.scroll(edit self, shown: Shown, direction: Int, keys: Str) {
-  @press(keys)
+fn Model.scroll(edit self, shown: Shown, direction: Int, keys: Str) {
+  @student.press(keys)
   scene = @scene()
   (first, last) = plain_extent(plain_history(scene.setup, scene.last_step))
   wanted = shown.first + direction * (shown.count / 2)
   @first_cell = wanted.clamp(first - 1, last + 2 - shown.count)
 }
 
-fn Desk.play_one_step(edit self) {
+fn Model.play_one_step(edit self) {
   last_step = @scene().last_step
   step = if @step == last_step { 1 } else { @step + 1 }
-  @press(" ")
-  @session.advance(120ms)
+  @student.press(" ")
+  @student.wait(120ms)
   @go_to(step, if step < last_step { " " } else { "" })
 }
 
-fn Desk.write_active_rule(edit self, edit rng: random.Rng) {
+fn Model.write_active_rule(edit self, edit rng: random.Rng) {
   now = plain_history(@scene().setup, @step)[@step]
-  if is_final(now.state) { return @press("e") }
+  if is_final(now.state) {
+    @student.press("e")
+    return
+  }
 
   // The symbol 0 and the state `longer_name` are new, so they shift the colors and the columns.
   rule = Rule {
@@ -122,12 +107,12 @@ fn Desk.write_active_rule(edit self, edit rng: random.Rng) {
   @change_to(bench, "e{clear_line}{notation.rule_text(rule)}\r")
 }
 
-fn Desk.act(edit self, action: Action, shown: Shown, edit rng: random.Rng) {
+fn Model.act(edit self, action: Action, shown: Shown, edit rng: random.Rng) {
   match action {
     :back => @go_to(@step - 1, left)
     :forward => @go_to(@step + 1, right)
-    :leap_back => @go_to(@step - 10, "\x1b[5~")
-    :leap_forward => @go_to(@step + 10, "\x1b[6~")
+    :leap_back => @go_to(@step - 10, page_up)
+    :leap_forward => @go_to(@step + 10, page_down)
     :to_start => @go_to(0, home)
     :to_end => @go_to(@scene().last_step, end)
     :play => @play_one_step()
@@ -139,13 +124,17 @@ fn Desk.act(edit self, action: Action, shown: Shown, edit rng: random.Rng) {
       @change_to(Bench { ..@bench(), step_limit: limit }, "l{clear_line}{limit}\r")
     }
     :undo => {
-      if @benches.size == 1 { return @press("u") }
+      if @benches.size == 1 {
+        @student.press("u")
+        return
+      }
+
       _ = @benches.pop()
       @go_to(@step, "uy")  // Unless undo asks, y does nothing.
     }
     :reload => {
       bench = Bench { ..@bench(), machine: random_setup(u64(rng.below(1000))).machine }
-      write_file(bench)
+      write_file(bench_text.format(bench))
       @change_to(bench, "r")
     }
   }
@@ -161,13 +150,13 @@ fn random_bench(edit rng: random.Rng) -> Bench {
 fn work_at_random(seed: u64) {
   var rng = random.new(seed)
   bench = random_bench(edit rng)
-  var desk = Desk.open(bench, (64 + rng.below(40), 16 + rng.below(14)))
+  var model = Model.open(bench, (64 + rng.below(40), 16 + rng.below(14)))
   for _ in 0..30 {
-    shown = desk.scene().expect_on(desk.frame())
-    desk.act(Action.all[rng.below(Action.all.size)], shown, edit rng)
+    shown = model.scene().expect_on(model.student.frame())
+    model.act(Action.all[rng.below(Action.all.size)], shown, edit rng)
   }
 
-  desk.scene().expect_on(desk.frame())
+  model.scene().expect_on(model.student.frame())
 }
 
 test "an open example shows the plain simulator's run, through steps, scrolls, edits and reloads" {
@@ -177,27 +166,22 @@ test "an open example shows the plain simulator's run, through steps, scrolls, e
 test "a reload that changes the examples closes the open one, and undo doesn't reopen it" {
   var rng = random.new(1)
   bench = random_bench(edit rng)
-  var desk = Desk.open(bench, (80, 24))
-  write_file(Bench { ..bench, examples: [] })
-  desk.press("r")
-  expect desk.frame().text().contains("Examples: none yet")
-  desk.press("uy")
-  expect desk.frame().text().contains(" of 1 pass")
+  var student = Student.new(bench_text.format(bench))
+  expect student.press("\t\r").contains("Whole run")
+  write_file(bench_text.format(Bench { ..bench, examples: [] }))
+  student.press("r")
+  expect student.screen().contains("Examples: none yet")
+  student.press("uy")
+  expect student.screen().contains(" of 1 pass")
 }
 
 const with_goals = "rule s a -> a S accept\nexample a -> accept\ngoal $w -> accept $w\ntapes ab 2\n"
 
-// Returns the screen after a turn of the trial.
-fn Desk.wait(edit self) -> ignorable Text {
-  @session.advance(1s)
-  @frame().text()
-}
-
-fn Desk.at_goals() -> Desk {
-  var desk = Desk.open(bench_text.parse(with_goals), (80, 24))
-  desk.press("{escape}g")
-  expect desk.wait().contains("Tried 7 tapes: 3 pass, 4 fail")
-  desk
+fn at_goals() -> Student {
+  var student = Student.new(with_goals)
+  student.press("\t\r{escape}g")
+  expect student.wait().contains("Tried 7 tapes: 3 pass, 4 fail")
+  student
 }
 
 test "a reload or its undo starts the trial afresh only if it changes what's tried" {
@@ -209,24 +193,24 @@ test "a reload or its undo starts the trial afresh only if it changes what's tri
     (with_goals + "example c -> halt", false, "7 tapes: 3 pass"),
     (with_goals + "\n", false, "7 tapes: 3 pass"),
   )
-  var desk = Desk.at_goals()
-  write_file(bench_text.parse(file))
+  var student = at_goals()
+  write_file(file)
   for (key, shown) in [("r", counts), ("uy", "7 tapes: 3 pass")] {
-    desk.press(key)
-    screen = desk.frame().text()
+    student.press(key)
+    screen = student.screen()
     expect screen.contains("Trying: 0 of") == is_afresh and screen.contains("✗") != is_afresh
-    expect desk.wait().contains(shown)
+    expect student.wait().contains(shown)
   }
 }
 
 test "each edit on the goals' screen is saved, even after the empty tape has become an example" {
   run_as_written()
-  var desk = Desk.at_goals()
-  for keys in ["\t\r{escape}", "t\x7f3\r", "\ta_ -> halt\r", "k", "e _\r", "d", "u"] {
-    before = desk.workspace.app.report.bench
-    desk.press(keys)
-    desk.wait()
-    saved = bench_text.parse(Fs.files["bench.tm"].utf8_lossy())
-    expect saved != before and saved == desk.workspace.app.report.bench
+  var student = at_goals()
+  for keys in ["\t\r{escape}", "t{backspace}3\r", "\ta_ -> halt\r", "k", "e _\r", "d", "u"] {
+    before = student.bench()
+    student.press(keys)
+    student.wait()
+    saved = bench_text.parse(read_file())
+    expect saved != before and saved == student.bench()
   }
 }

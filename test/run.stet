@@ -6,6 +6,12 @@ import settings
 import tasks
 import extra/tui
 
+const down = "\x1b[B"
+const home = "\x1b[H"
+const end = "\x1b[F"
+const escape = "\x1b"
+const clear_line = "\x15"
+
 // Plays the program's output on `screen`, which is a terminal emulator, until that shows `text`.
 fn wait_for(terminal: net.Conn, edit screen: tui.Pane, text: Str) {
   while not screen.frame(0).text().contains(text) {
@@ -74,7 +80,7 @@ fn take_a_million_steps() {
     ("", "? undecided"),
     ("", "1 of 2 pass"),
     ("\t\r", "Step 1,000,000 of 1,000,000, head at cell 999999"),
-    ("\x1b[H", "Step 0 of 1,000,000, head at cell 0"),
+    (home, "Step 0 of 1,000,000, head at cell 0"),
   ])
 }
 
@@ -103,7 +109,10 @@ fn try_many_tapes() {
   ])
   session([
     ("", "0 of 1 pass"),
-    ("gdt\x15ab 15\r", "Tried 65,535 tapes: 32,775 pass, 32,760 fail, 0 undecided, 0 skipped"),
+    (
+      "gdt{clear_line}ab 15\r",
+      "Tried 65,535 tapes: 32,775 pass, 32,760 fail, 0 undecided, 0 skipped",
+    ),
   ])
 }
 
@@ -128,9 +137,9 @@ fn work_during_a_long_trial() {
     ("", "Table"),
     ("g", "? undecided"),
     ("\t", "enter open"),
-    ("\x1b[F\r", "Step 1,000,000 of 1,000,000"),
-    ("\x1b", "Trying: "),
-    ("\x1b", "0 of 1 pass"),
+    ("{end}\r", "Step 1,000,000 of 1,000,000"),
+    (escape, "Trying: "),
+    (escape, "0 of 1 pass"),
     ("g", "Trying: "),
   ])
 }
@@ -140,7 +149,7 @@ fn keep_many_comments() {
   var file = "#{"#".repeat(1_000_000)}\nstart a\nlimit 10000\n\nrule a 1 -> 1 S halt\n\n"
   for number in 0..20_000 { file.add("# case {number}\nexample 1 -> halt\n") }
   io.save("bench.tm", file)
-  session([("", "Table"), ("l\x155\r", "limit 5"), ("\td", "of 19999"), ("ru", "of 20000")])
+  session([("", "Table"), ("l{clear_line}5\r", "limit 5"), ("\td", "of 19999"), ("ru", "of 20000")])
   if io.read_text("bench.tm") != file.replace("limit 10000", "limit 5") {
     panic("the save changed more than the limit")
   }
@@ -166,7 +175,8 @@ fn stop_during_a_slow_rerun() {
 
   for is_hangup in [false, true] {
     io.save("bench.tm", file)
-    turns = [("", "193 of 200 pass"), ("\x1b[B\r", "Rule: "), ("\x15carry 0 -> 1 S right\r", "")]
+    (open_rule, new_rule) = ("{down}\r", "{clear_line}carry 0 -> 1 S right\r")
+    turns: List<(Str, Str)> = [("", "193 of 200 pass"), (open_rule, "Rule: "), (new_rule, "")]
     child = start(turns, 80, 24)
     _ = tasks.sleep(1s)
     _ = exec.stop(child, if is_hangup { :hup } else { :term }, 1s)
