@@ -3,7 +3,7 @@ import system { FakeDisk }
 import ./bench_text
 import ./student {
   Student, backspace, balanced, clear_line, down, end, escape, fates, left, palindrome,
-  palindrome_goals,
+  palindrome_goals, read_file, write_file,
 }
 
 with Fs, Disk, FileInfo, FileControl = FakeDisk.new()
@@ -228,4 +228,44 @@ test "the balanced sample passes its examples, and its goals find its bug" {
   expect student.wait().contains("Tried 511 tapes: 507 pass, 4 fail")
   student.press("\t\r{left}e{clear_line}want_b _ -> _ S reject\r{escape}")
   expect student.wait().contains("Tried 511 tapes: 511 pass")
+}
+
+const with_goals = "rule s a -> a S accept\nexample a -> accept\ngoal $w -> accept $w\ntapes ab 2\n"
+
+fn at_goals() -> Student {
+  var student = Student.new(with_goals)
+  student.press("\t\r{escape}g")
+  expect student.wait().contains("Tried 7 tapes: 3 pass, 4 fail")
+  student
+}
+
+test "a reload or its undo starts the trial afresh only if it changes what's tried" {
+  (file, is_afresh, counts) = each(
+    (with_goals + "rule s b -> b S accept", true, "7 tapes: 6 pass"),
+    (with_goals + "limit 5", true, "7 tapes: 3 pass"),
+    ("goal a -> halt\n" + with_goals, true, "7 tapes: 2 pass"),
+    (with_goals.replace("ab 2", "ab 1"), true, "3 tapes: 1 pass"),
+    (with_goals + "example c -> halt", false, "7 tapes: 3 pass"),
+    (with_goals + "\n", false, "7 tapes: 3 pass"),
+  )
+  var student = at_goals()
+  write_file(file)
+  for (key, shown) in [("r", counts), ("uy", "7 tapes: 3 pass")] {
+    student.press(key)
+    screen = student.screen()
+    expect screen.contains("Trying: 0 of") == is_afresh and screen.contains("✗") != is_afresh
+    expect student.wait().contains(shown)
+  }
+}
+
+test "each edit on the goals' screen is saved, even after the empty tape has become an example" {
+  run_as_written()
+  var student = at_goals()
+  for keys in ["\t\r{escape}", "t{backspace}3\r", "\ta_ -> halt\r", "k", "e _\r", "d", "u"] {
+    before = student.bench()
+    student.press(keys)
+    student.wait()
+    saved = bench_text.parse(read_file())
+    expect saved != before and saved == student.bench()
+  }
 }

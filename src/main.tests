@@ -84,16 +84,16 @@ test "comments count as lines, and only a whole line that begins with # is one" 
   expect Log.lines.any(line => line.contains(reason))
 }
 
-const first_rule = "\r1 R halt\r"
+pub const first_rule = "\r1 R halt\r"
 const first_lines = "limit 10000\n\nrule start _ -> 1 R halt\n\n"
-const first_file = "start start\n" + first_lines
+pub const first_file = "start start\n" + first_lines
 
-fn saved() -> Text {
+pub fn saved() -> Text {
   if Fs.files.has("bench.tm") { read_file() } else { "" }
 }
 
 // Runs main, and calls `interfere` when two seconds have passed.
-fn main_with(interfere: concurrent fn()) -> u8 {
+pub fn main_with(interfere: concurrent fn()) -> u8 {
   run_as_written()
   (code, _) = tasks.all(
     () => main(),
@@ -194,64 +194,6 @@ test "a reload leaves nothing to print if the work had been saved" {
   Stdin.after(3s, "rq")
   expect main_with(() => write_file("limit 7")) == 0
   expect saved() == "limit 7" and not Stdout.out.contains("unsaved")
-}
-
-const signed = "# Ada\n" + increment
-const set_limit = "l{clear_line}50\r"
-
-test "after r on a file that's gone, quitting prints the bench with its comments" {
-  write_file(signed)
-  Stdin.after(3s, "r")
-  Stdin.after(13s, each("q", "uq"))
-  expect main_with(() => Fs.files.clear()) == 1
-  expect Stdout.out.utf8_lossy().count(signed) == 1 and not Fs.files.has("bench.tm")
-}
-
-test "after r on a file that's gone, the next edit or undo writes it again with its comments" {
-  (before, after, limit) = each(("", set_limit, "50"), (set_limit, "u", "10000"))
-  write_file(signed)
-  Stdin.after(1s, before + "\t")
-  Stdin.after(3s, "r{after}q")
-  expect main_with(() => Fs.files.clear()) == 0
-  expect saved() == signed.replace("10000", limit) and not Stdout.out.contains("# Ada")
-}
-
-test "an edit that can't be saved because the folder is gone is printed once, even after r" {
-  Env.arguments = ["work/bench.tm"]
-  io.make_folders("work")
-  io.save("work/bench.tm", signed)
-  Stdin.after(3s, "{set_limit}rq")
-  expect main_with(() => io.rename("work", "moved") catch e { panic("{e}") }) == 1
-  expect Stdout.out.utf8_lossy().count("# Ada") == 1
-    and Stdout.out.contains(signed.replace("10000", "50"))
-}
-
-test "r does nothing in a new bench that has had no file and no edit" {
-  Stdin.after(1s, "r")
-  Stdin.after(3s, "q")
-  expect main_with(() => {}) == 0 and not Fs.files.has("bench.tm")
-  expect not Stdout.out.contains("is missing") and not Stdout.out.contains("limit 10000")
-}
-
-test "r leaves a new bench's first edit on the screen, if that couldn't be saved" {
-  Fs.free_bytes = 0
-  Stdin.after(1s, first_rule + "r")
-  Stdin.after(3s, "q")
-  expect main_with(() => {}) == 1 and Stdout.out.utf8_lossy().count(first_file) == 1
-  expect Stdout.out.contains("The file is missing") and not Stdout.out.contains("A reload replaced")
-}
-
-test "a bench whose file was gone is printed with its own comments if another takes its place" {
-  write_file(signed)
-  Stdin.after(3s, "r")
-  Stdin.after(5s, "rq")
-  code = main_with(() => {
-    Fs.files.clear()
-    _ = tasks.sleep(2s)
-    write_file("limit 7")
-  })
-
-  expect code == 1 and Stdout.out.contains(signed) and saved() == "limit 7"
 }
 
 type Event =

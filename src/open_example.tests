@@ -11,8 +11,7 @@ import ./outcome { Outcome }
 import ./plain_replay { Scene, Shown }
 import ./plain_strip { plain_extent }
 import ./student {
-  Student, backspace, clear_line, end, escape, home, left, page_down, page_up, read_file, right,
-  write_file,
+  Student, clear_line, end, escape, home, left, page_down, page_up, right, write_file,
 }
 import ./tape { Move }
 
@@ -173,44 +172,4 @@ test "a reload that changes the examples closes the open one, and undo doesn't r
   expect student.screen().contains("Examples: none yet")
   student.press("uy")
   expect student.screen().contains(" of 1 pass")
-}
-
-const with_goals = "rule s a -> a S accept\nexample a -> accept\ngoal $w -> accept $w\ntapes ab 2\n"
-
-fn at_goals() -> Student {
-  var student = Student.new(with_goals)
-  student.press("\t\r{escape}g")
-  expect student.wait().contains("Tried 7 tapes: 3 pass, 4 fail")
-  student
-}
-
-test "a reload or its undo starts the trial afresh only if it changes what's tried" {
-  (file, is_afresh, counts) = each(
-    (with_goals + "rule s b -> b S accept", true, "7 tapes: 6 pass"),
-    (with_goals + "limit 5", true, "7 tapes: 3 pass"),
-    ("goal a -> halt\n" + with_goals, true, "7 tapes: 2 pass"),
-    (with_goals.replace("ab 2", "ab 1"), true, "3 tapes: 1 pass"),
-    (with_goals + "example c -> halt", false, "7 tapes: 3 pass"),
-    (with_goals + "\n", false, "7 tapes: 3 pass"),
-  )
-  var student = at_goals()
-  write_file(file)
-  for (key, shown) in [("r", counts), ("uy", "7 tapes: 3 pass")] {
-    student.press(key)
-    screen = student.screen()
-    expect screen.contains("Trying: 0 of") == is_afresh and screen.contains("✗") != is_afresh
-    expect student.wait().contains(shown)
-  }
-}
-
-test "each edit on the goals' screen is saved, even after the empty tape has become an example" {
-  run_as_written()
-  var student = at_goals()
-  for keys in ["\t\r{escape}", "t{backspace}3\r", "\ta_ -> halt\r", "k", "e _\r", "d", "u"] {
-    before = student.bench()
-    student.press(keys)
-    student.wait()
-    saved = bench_text.parse(read_file())
-    expect saved != before and saved == student.bench()
-  }
 }
