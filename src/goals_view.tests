@@ -269,3 +269,12 @@ test "each edit on the goals' screen is saved, even after the empty tape has bec
     expect saved != before and saved == student.bench()
   }
 }
+
+test "the trial keeps going behind the help or a prompt" {
+  (key, title) = each(("?", "╭ Keys"), ("l", "╭ Step limit"))
+  var student = Student.new(balanced, (80, 40))
+  student.press("g" + key)
+  screen = student.wait()
+  expect screen.lines()[0] == "Tried 511 tapes: 507 pass, 4 fail, 0 undecided, 0 skipped"
+  expect screen.contains(title)
+}

@@ -3,7 +3,7 @@ import random
 import sockets { FakeSignals }
 import system { FakeDisk, FakeEnv, FakeLog, FakeStdin, FakeStdout }
 import tasks
-import unix { FakeTerminal }
+import unix { FakeStderr, FakeTerminal }
 import ./bench_text
 import ./student { Student, clear_line, ctrl_c, increment, read_file, write_file }
 
@@ -164,6 +164,24 @@ test "reloading a file that has a mistake says where it is" {
   expect saved() == "limit 0" and Stdout.out.contains("Not loaded: line 1")
 }
 
+const mistaken = increment + "rule carry _ -> 1 X halt\n"
+
+test "the warning that a file wasn't loaded goes after a few seconds, and the bench stays" {
+  var student = Student.new(increment)
+  write_file(mistaken)
+  warning = "Not loaded: line 13: A move is L (left), R (right) or S (stay)."
+  expect student.press("r").contains(warning) and student.wait(4s).contains(warning)
+  screen = student.wait(3s)
+  expect not screen.contains("Not loaded") and screen.contains("2 of 3 pass")
+}
+
+test "quitting after that warning has gone is a success, and leaves the file alone" {
+  write_file(increment)
+  Stdin.after(3s, "r")
+  Stdin.after(10s, "q")
+  expect main_with(() => write_file(mistaken)) == 0 and saved() == mistaken
+}
+
 test "a save that failed is tried again while the program is still running" {
   Fs.free_bytes = 0
   Stdin.after(1s, first_rule)
@@ -187,6 +205,26 @@ test "unsaved work that a reload replaced is printed at the end" {
   Stdin.after(3s, "q")
   expect main() == 1 and Stdout.out.contains(first_file)
   expect Stdout.out.contains("A reload replaced unsaved edits")
+}
+
+test "each bench that a reload replaced is printed in turn, with the file's comments"
+    with Stderr = FakeStderr.new() {
+  signed = "# Ada\n" + increment
+  write_file(signed)
+  Stdin.after(3s, "l{clear_line}50\rr")
+  Stdin.after(5s, "l{clear_line}60\rrq")
+  code = main_with(() => {
+    write_file(signed.replace("10000", "7"))
+    _ = tasks.sleep(2s)
+    write_file(signed.replace("10000", "8"))
+  })
+
+  expect code == 1 and saved() == signed.replace("10000", "8")
+  expect Stdout.out.ends_with("{signed.replace("10000", "50")}\n{signed.replace("10000", "60")}\n")
+  expect Stderr.bytes
+    == "turing: your bench is printed above, since it wasn't saved: a reload replaced it\n".repeat(
+      2
+    )
 }
 
 test "a reload leaves nothing to print if the work had been saved" {

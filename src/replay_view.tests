@@ -1,7 +1,9 @@
 import system { FakeDisk }
 import ./helpers { short_setup }
 import ./plain_replay { Scene }
-import ./student { Student, down, end, escape, fates, home, increment, left, right }
+import ./student {
+  Student, down, end, escape, fates, home, increment, left, page_down, page_up, right, up,
+}
 
 with Fs, Disk, FileInfo, FileControl = FakeDisk.new()
 
@@ -39,6 +41,32 @@ test "Space plays the run from its start to its end" {
     student.session.advance(play_interval)
     expect student.screen().contains("Step {step} of 3")
   }
+}
+
+test "PgUp and PgDn leap a twentieth of a long run, and Up and Down step" {
+  var student = Student.new(fates)
+  expect student.press("\t{end}\r").contains("Step 10,000 of 10,000")
+  for (key, step) in [
+    (page_up, "9,500"),
+    (up, "9,499"),
+    (page_down, "9,999"),
+    (page_down, "10,000"),
+    (home, "0"),
+    (down, "1"),
+    (page_up, "0"),
+  ] {
+    expect student.press(key).contains("Step {step} of 10,000")
+  }
+}
+
+test "a prompt pauses a run that's playing, and it stays paused afterward" {
+  var student = opened(fates, 3)
+  expect student.press("{home} ").contains("space pause")
+  for _ in 0..10 { student.wait(100ms) }
+  expect student.press("l").contains("Step 8 of") and student.wait().contains("Step 8 of")
+  student.press(escape)
+  screen = student.wait()
+  expect screen.contains("Step 8 of") and screen.contains("space play")
 }
 
 test "the missing rule can be written on the spot" {

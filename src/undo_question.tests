@@ -1,5 +1,6 @@
 // The question that's asked before a reload is undone.
 import system { FakeDisk }
+import extra/tui { MouseEvent }
 import ./bench_text
 import ./small_window { every_warning, raise_every_warning }
 import ./student {
@@ -61,4 +62,32 @@ test "a reload of new comments or a new layout is nothing to undo" {
   student.press("l{clear_line}50\r")
   write_file("# Ada\n" + increment.replace("10000", "  50").replace("\n\n", "\n"))
   expect not squeezed(student.press("ru")).contains(question) and student.holds(increment)
+}
+
+test "a click doesn't answer the question" {
+  mended = increment + "rule carry _ -> 1 S halt\n"
+  var student = Student.new(increment)
+  write_file(mended)
+  row = student.press("ru").lines().find_where(line => line.contains("✓ pass 1011"))
+    else panic("the example isn't listed")
+  student.session.send_event(:mouse(MouseEvent {
+    act: :press(:left),
+    column: 5,
+    row,
+    mods: :plain,
+  }))
+
+  expect squeezed(student.screen()).contains(question) and read_file() == mended
+  expect student.highlighted().contains("1011")
+  expect student.press("y").contains("2 of 3 pass") and read_file() == increment
+}
+
+test "a reload that only reorders the rules is asked about, and undone" {
+  (first, second) = ("rule right 0 -> 0 R right\n", "rule right 1 -> 1 R right\n")
+  var student = Student.new(increment)
+  write_file(increment.replace(first + second, second + first))
+  expect student.press("r").contains("2 of 3 pass")
+  expect squeezed(student.press("u")).contains(question)
+  student.press("y")
+  expect read_file() == increment
 }

@@ -35,6 +35,17 @@ test "the cursor stops at the table's edges, and a large table scrolls with it" 
   expect student.highlighted() == "1 L ping"
 }
 
+fn arrows(screen: Str) -> Text {
+  Text.from_chars("←→↑↓".char_list().filter(arrow => screen.contains("{arrow}")))
+}
+
+test "arrows point to just the parts of the table that don't fit" {
+  rules = List.filled_by(10, digit => "rule q{digit} {digit} -> {digit} R halt")
+  var student = Student.new(rules.join("\n"))
+  expect arrows(student.screen()) == "→↓"
+  expect arrows(student.press(down.repeat(9) + right.repeat(10))) == "←↑"
+}
+
 test "a screen of any size can be drawn" (columns: u8, rows: u8) {
   var student = Student.new(increment)
   student.session.resize((Int(columns), Int(rows)))
