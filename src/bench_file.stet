@@ -11,18 +11,53 @@ const save_wait = 2s
 
 pub data FileProblem { message: Text }
 
-pub type Presence =
+// How the file stands with the last version that was loaded or given to `save`.
+pub type Status =
   | unneeded  // There has been no file and no edit.
-  | expected
-  | missing  // A reload found no file, and nothing has been saved or loaded since.
+  | up_to_date
+  | missing  // A reload found no file, and there has been no edit since.
+  | failed(FailedSave)
+
+pub data FailedSave {
+  reason: Text,
+  // A save can fail after it has replaced the file, so the file may hold one of these versions.
+  in_doubt: List<Version>,
+  // A reload found no file, and nothing has been saved or loaded since.
+  is_missing: Bool,
+}
+
+pub fn Status.is_missing(self) -> Bool {
+  match self {
+    :unneeded | :up_to_date => false
+    :missing => true
+    :failed(save) => save.is_missing
+  }
+}
+
+fn Status.in_doubt(self) -> [Version] {
+  :failed(save) = self else return []
+  save.in_doubt
+}
+
+fn Status.lose_file(edit self) {
+  match edit self {
+    :unneeded | :missing => {}
+    :up_to_date => self = :missing
+    :failed(save) => save.is_missing = true
+  }
+}
+
+fn Status.fail_save(edit self, reason: Str, doubted: Version?) {
+  var in_doubt = copy @in_doubt()
+  if doubted is some(version) { in_doubt.push_unique(version) }
+  self = :failed(FailedSave { reason, in_doubt, is_missing: @is_missing() })
+}
 
 pub type BenchFile {
   path: Path,
-  pub readonly presence: Presence,
+  pub readonly status: Status,
   // What the file held when it was last read or written.
   pub readonly saved: Version,
-  // A save can fail after it has replaced the file, so the file may hold one of these instead.
-  in_doubt: List<Version> = [],
   // These are kept as an editor last left them, so that undoing a deletion puts the line back
   // beside its comment.
   comments: Frozen<Comments>,
@@ -37,7 +72,7 @@ pub fn BenchFile.open(take path: Path) -> BenchFile {
   saved = Version.new(parse(text))
   BenchFile {
     path,
-    presence: if found is none { :unneeded } else { :expected },
+    status: if found is none { :unneeded } else { :up_to_date },
     comments: Frozen.of(Comments.of(text, saved)),
     saved,
     keeps_start: found is none or bench_text.has_start_line(text),
@@ -62,12 +97,13 @@ fn parse(text: Str) -> Bench {
 // bench that's `shown`, that's the version that's saved.
 pub fn BenchFile.reload(edit self, shown: Version) -> Bool {
   text = read_text(@path) else {
-    if @presence is :expected { @presence = :missing }
+    @status.lose_file()
     return false
   }
 
   bench = parse(text)
-  if ([shown, @saved] + @in_doubt).first_where(version => version.bench == bench) is some(known) {
+  if ([shown, @saved] + @status.in_doubt()).first_where(version => version.bench == bench)
+      is some(known) {
     @saved = known.with_rest_of(shown)
     @comments = Frozen.of(@comments.reread(text, @saved))
   } else {
@@ -76,28 +112,50 @@ pub fn BenchFile.reload(edit self, shown: Version) -> Bool {
     @comments = Frozen.of(Comments.of(text, @saved))
   }
 
-  @presence = :expected
+  @status = :up_to_date
   @keeps_start = bench_text.has_start_line(text)
-  @in_doubt.clear()
   true
 }
 
 pub fn BenchFile.is_saved(self, version: Version) -> Bool {
-  version.has_same_lines(@saved) and @in_doubt.is_empty() and @presence is not :missing
+  version.has_same_lines(@saved) and @status.in_doubt().is_empty() and not @status.is_missing()
 }
 
 pub fn BenchFile.text_for(self, version: Version) -> Text {
   @comments.text_for(version, @keeps_start)
 }
 
-// Refuses to replace a bench that this program hasn't seen, and keeps the file's comments.
+// Refuses to replace a bench that this program hasn't seen, and keeps the file's comments. A
+// failure stays in `status` until the next save or load.
 pub fn BenchFile.save(edit self, version: Version) {
   claim @saved.bench == if succeeds { version.bench } else { old @saved.bench }
   claim if succeeds { @is_saved(version) }
+  claim fails == (@status is :failed(_))
 
-  if @is_saved(version) { return }
-  if @presence is :unneeded { @presence = :expected }
-  known = [@saved] + @in_doubt + [version]
+  if @is_saved(version) {
+    // An edit that never reached the file has been undone.
+    if @status is :failed(_) { @status = :up_to_date }
+    return
+  }
+
+  @write(version) catch e {
+    (reason, doubted): (Text, Version?) = match e {
+      FileProblem(problem) => (problem.message, none)
+      io.Error(error) =>
+        ("{error.unquoted()}", if may_hold(@path, version.bench) { version } else { none })
+    }
+
+    @status.fail_save(reason, doubted)
+    fail FileProblem { message: reason }
+  }
+
+  @status = :up_to_date
+  @keeps_start = @keeps_start or bench_text.needs_start_line(version.bench)
+  @saved = version
+}
+
+fn BenchFile.write(edit self, version: Version) {
+  known = [@saved] + @status.in_doubt() + [version]
   path = copy @path
   io.update(path, wait: save_wait, contents => {
     if contents is some(bytes) and bytes != @text_for(@saved) {
@@ -110,15 +168,7 @@ pub fn BenchFile.save(edit self, version: Version) {
     }
 
     @text_for(version).into_bytes()
-  }) catch io.Error(e) {
-    if may_hold(@path, version.bench) { @in_doubt.push_unique(version) }
-    fail FileProblem { message: "{e.unquoted()}" }
-  }
-
-  @presence = :expected
-  @keeps_start = @keeps_start or bench_text.needs_start_line(version.bench)
-  @saved = version
-  @in_doubt.clear()
+  })
 }
 
 // Which of these versions a text holds. If some have the same bench, their comments may tell.

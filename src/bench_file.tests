@@ -146,3 +146,18 @@ test "a comment that's added while a save is under way is kept" {
 
   expect is_saved and Fs.files["a.tm"] == "# Ada\nstart start\nlimit 1\n\n\n"
 }
+
+test "the status says that a file is missing until it's saved, even through a failed save" {
+  var file = BenchFile.open("a.tm")
+  expect not file.reload(file.saved) and file.status is :unneeded
+  file.save(limited_to(1))
+  io.remove("a.tm")
+  expect not file.reload(limited_to(1)) and file.status is :missing
+
+  Fs.free_bytes = 0
+  expect file.save(limited_to(each(1, 2))) fails FileProblem { .. }
+  expect file.status is :failed(_) and file.status.is_missing()
+  Fs.free_bytes = 1_000_000
+  file.save(limited_to(1))
+  expect file.status is :up_to_date
+}

@@ -30,12 +30,11 @@ pub type Workspace {
 // had gone, so had its comments, and it keeps the text that has them.
 data SetAside { version: Frozen<Version>, text: Text? }
 
-// There's a problem for as long as an edit is waiting to be saved.
-type Saver { file: BenchFile, problem: Text? = none }
+type Saver { file: BenchFile }
 
 fn Saver.try_to_save(edit self, version: Version) {
-  @problem = none
-  @file.save(version) catch e { @problem = e.message }
+  // The file's status keeps the reason.
+  @file.save(version) catch FileProblem(_) {}
 }
 
 Saver is Saving {
@@ -54,14 +53,12 @@ pub fn Workspace.open(take path: Path) -> Workspace {
 
 // The last try, on quitting. A file that's missing is only written again for an edit.
 pub fn Workspace.save(edit self) {
-  if @is_file_missing() and @saver.problem is none {
-    fail FileProblem { message: "the file is missing" }
-  }
+  if @saver.file.status is :missing { fail FileProblem { message: "the file is missing" } }
 
   @saver.file.save(@app.version.value)
 }
 
-fn Workspace.is_file_missing(self) -> Bool { @saver.file.presence is :missing }
+fn Workspace.is_file_missing(self) -> Bool { @saver.file.status.is_missing() }
 
 pub fn Workspace.text(self) -> Text { @saver.file.text_for(@app.version.value) }
 
@@ -78,7 +75,7 @@ pub fn Workspace.show(edit self) {
     with Saving = edit @saver { view.show(edit @app) }
     if ui.is_pressed(:char('r')) { @reload() }
     @set_aside.retain(work => work.version.bench != @app.report.bench)
-    if @saver.problem is not none and ui.every("save", retry_delay) {
+    if @saver.file.status is :failed(_) and ui.every("save", retry_delay) {
       @saver.try_to_save(@app.version.value)
     }
 
@@ -105,8 +102,8 @@ fn Workspace.warnings(self) -> List<Run> {
     })
   }
 
-  if @saver.problem is some(problem) {
-    warnings.push(Run { text: "Not saved: {problem}. (r reloads the file.)", style: look.bad })
+  if @saver.file.status is :failed(save) {
+    warnings.push(Run { text: "Not saved: {save.reason}. (r reloads the file.)", style: look.bad })
   }
 
   if @load_problem is some(problem) {
@@ -144,7 +141,6 @@ fn Workspace.reload(edit self) {
 
   @load_problem = none
   if not is_loaded { return }
-  @saver.problem = none
   if not was_saved {
     @set_aside.push(Frozen.of(SetAside { version: @app.version, text }))
   }
