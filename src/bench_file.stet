@@ -3,7 +3,7 @@
 import io
 import ./bench { Bench }
 import ./bench_text { BadLine }
-import ./comments { Comments }
+import ./extras { Extras }
 import ./version { Version }
 
 // The screen is frozen while a save waits for its turn.
@@ -60,22 +60,19 @@ pub type BenchFile {
   pub readonly saved: Version,
   // These are kept as an editor last left them, so that undoing a deletion puts the line back
   // beside its comment.
-  comments: Frozen<Comments>,
-  // Whether the file had a `start` line when it was last seen. A new file gets one.
-  keeps_start: Bool,
+  pub readonly extras: Extras,
 }
 
 // A missing file counts as a new bench, and isn't created until there's something to save.
 pub fn BenchFile.open(take path: Path) -> BenchFile {
   found = read_text(path)
-  text = found else ""
+  text = found else bench_text.format(Bench.new())
   saved = Version.new(parse(text))
   BenchFile {
     path,
     status: if found is none { :unneeded } else { :up_to_date },
-    comments: Frozen.of(Comments.of(text, saved)),
+    extras: Extras.of(text, saved),
     saved,
-    keeps_start: found is none or bench_text.has_start_line(text),
   }
 }
 
@@ -102,27 +99,29 @@ pub fn BenchFile.reload(edit self, shown: Version) -> Bool {
   }
 
   bench = parse(text)
-  if ([shown, @saved] + @status.in_doubt()).first_where(version => version.bench == bench)
-      is some(known) {
-    @saved = known.with_rest_of(shown)
-    @comments = Frozen.of(@comments.reread(text, @saved))
+  if @versions_with(bench, shown).first() is some(oldest) {
+    @saved = if shown.bench == bench { shown } else { oldest.with_rest_of(shown) }
+    @extras = @extras.reread(text, @saved)
   } else {
     earlier = @saved.with_rest_of(shown)
     @saved = earlier.rewritten(bench)
-    @comments = Frozen.of(Comments.of(text, @saved))
+    @extras = Extras.of(text, @saved)
   }
 
   @status = :up_to_date
-  @keeps_start = bench_text.has_start_line(text)
   true
+}
+
+// The versions that the file could be, if it has this bench, oldest first. With none, it was
+// changed elsewhere. There can be several, since two lines that are alike may have been swapped.
+fn BenchFile.versions_with(self, bench: Bench, newest: Version) -> List<Version> {
+  var versions = [@saved] + @status.in_doubt() + [newest]
+  versions.retain(version => version.bench == bench)
+  versions
 }
 
 pub fn BenchFile.is_saved(self, version: Version) -> Bool {
   version.has_same_lines(@saved) and @status.in_doubt().is_empty() and not @status.is_missing()
-}
-
-pub fn BenchFile.text_for(self, version: Version) -> Text {
-  @comments.text_for(version, @keeps_start)
 }
 
 // Refuses to replace a bench that this program hasn't seen, and keeps the file's comments. A
@@ -150,32 +149,32 @@ pub fn BenchFile.save(edit self, version: Version) {
   }
 
   @status = :up_to_date
-  @keeps_start = @keeps_start or bench_text.needs_start_line(version.bench)
+  @extras.note_save(version.bench)
   @saved = version
 }
 
 fn BenchFile.write(edit self, version: Version) {
-  known = [@saved] + @status.in_doubt() + [version]
   path = copy @path
   io.update(path, wait: save_wait, contents => {
-    if contents is some(bytes) and bytes != @text_for(@saved) {
-      if bytes.utf8() is some(text) and @find_in(text, known) is some(index) {
-        @comments = Frozen.of(@comments.reread(text, known[index]))
-        @keeps_start = bench_text.has_start_line(text)
-      } else {
-        fail FileProblem { message: "the file was changed elsewhere" }
-      }
+    if contents is some(bytes) and bytes != @extras.text_for(@saved) {
+      @extras = @extras_in(bytes, version)
+        else fail FileProblem { message: "the file was changed elsewhere" }
     }
 
-    @text_for(version).into_bytes()
+    @extras.text_for(version).into_bytes()
   })
 }
 
-// Which of these versions a text holds. If some have the same bench, their comments may tell.
-fn BenchFile.find_in(self, text: Str, versions: [Version]) -> Size? {
+// Returns none unless the file holds a version that's known.
+fn BenchFile.extras_in(self, file: [u8], newest: Version) -> Extras? {
+  text = try file.utf8()
   bench = bench_text.parse(text) catch BadLine(_) { return none }
-  versions.find_where(version => version.bench == bench and @text_for(version) == text)
-    else versions.find_where(version => version.bench == bench)
+  versions = @versions_with(bench, newest)
+
+  // If there are several, their comments may tell.
+  held =
+    versions.first_where(version => @extras.text_for(version) == text) else try versions.first()
+  @extras.reread(text, held)
 }
 
 // A file that can't be read just now might hold anything.

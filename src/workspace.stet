@@ -60,10 +60,10 @@ pub fn Workspace.save(edit self) {
 
 fn Workspace.is_file_missing(self) -> Bool { @saver.file.status.is_missing() }
 
-pub fn Workspace.text(self) -> Text { @saver.file.text_for(@app.version.value) }
+pub fn Workspace.text(self) -> Text { @saver.file.extras.text_for(@app.version.value) }
 
 pub fn Workspace.set_aside_texts(self) -> List<Text> {
-  @set_aside.map(work => work.text else @saver.file.text_for(work.version.value))
+  @set_aside.map(work => work.text else @saver.file.extras.text_for(work.version.value))
 }
 
 pub fn Workspace.show(edit self) {
