@@ -37,15 +37,9 @@ fn run_on_screen(edit workspace: Workspace) -> u8 {
 // Returns false if some work had to be printed.
 fn save_or_print(edit workspace: Workspace) -> Bool {
   // The save comes first, since printing can end the program if the terminal has gone.
-  var is_saved = true
-  workspace.save() catch e {
-    print_unsaved(workspace.text(), e.message)
-    is_saved = false
-  }
-
-  set_aside = workspace.set_aside_texts()
-  for text in set_aside { print_unsaved(text, "a reload replaced it") }
-  is_saved and set_aside.is_empty()
+  unsaved = workspace.close()
+  for work in unsaved { print_unsaved(work.text, work.reason) }
+  unsaved.is_empty()
 }
 
 fn print_unsaved(file: Str, reason: Str) {

@@ -308,8 +308,9 @@ test "whatever happens, work that wasn't undone ends up saved or printed" {
     model.go_through(Event.all[rng.below(Event.all.size)], number)
   }
 
+  was_safe = model.student.workspace.saver.risks().is_empty()
   is_all_saved = save_or_print(edit model.student.workspace)
-  expect is_all_saved == Stdout.out.is_empty()
+  expect is_all_saved == Stdout.out.is_empty() and (is_all_saved or not was_safe)
   for line in model.owed { expect saved().contains(line) or Stdout.out.contains(line) }
 }
 

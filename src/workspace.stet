@@ -2,11 +2,11 @@
 import extra/term_ui as ui
 import extra/tui { Run }
 import ./app { App, Saving }
-import ./bench_file { BenchFile, FileProblem }
+import ./bench_file { BenchFile }
 import ./look
 import ./report { Report }
 import ./room { min_panel_rows }
-import ./version { Version }
+import ./saver { Risk, Saver, Unsaved }
 import ./view
 
 const retry_delay = 5s
@@ -19,52 +19,15 @@ const usual_warning_rows = 6
 const undo_question = "Undo the reload? The version loaded from the file will be lost. "
   + "y goes ahead, and any other key cancels."
 
-pub type Workspace {
-  pub readonly app: App,
-  set_aside: List<Frozen<SetAside>> = [],
-  saver: Saver,
-  load_problem: Text? = none,
-}
-
-// A bench that a reload replaced before it was saved, until it's back on the screen. If its file
-// had gone, so had its comments, and it keeps the text that has them.
-data SetAside { version: Frozen<Version>, text: Text? }
-
-type Saver { file: BenchFile }
-
-fn Saver.try_to_save(edit self, version: Version) {
-  // The file's status keeps the reason.
-  @file.save(version) catch FileProblem(_) {}
-}
-
-Saver is Saving {
-  fn save(edit self, version: Version) -> Saving.save {
-    claim BenchFile.save(_, version) called
-
-    @try_to_save(version)
-    :ok
-  }
-}
+pub type Workspace { pub readonly app: App, pub readonly saver: Saver, load_problem: Text? = none }
 
 pub fn Workspace.open(take path: Path) -> Workspace {
   file = BenchFile.open(path)
-  Workspace { app: App.new(file.saved.bench), saver: Saver { file } }
+  Workspace { app: App.new(file.saved.bench), saver: Saver.new(file) }
 }
 
-// The last try, on quitting. A file that's missing is only written again for an edit.
-pub fn Workspace.save(edit self) {
-  if @saver.file.status is :missing { fail FileProblem { message: "the file is missing" } }
-
-  @saver.file.save(@app.version.value)
-}
-
-fn Workspace.is_file_missing(self) -> Bool { @saver.file.status.is_missing() }
-
-pub fn Workspace.text(self) -> Text { @saver.file.extras.text_for(@app.version.value) }
-
-pub fn Workspace.set_aside_texts(self) -> List<Text> {
-  @set_aside.map(work => work.text else @saver.file.extras.text_for(work.version.value))
-}
+// Returns the work that couldn't be saved.
+pub fn Workspace.close(edit self) -> List<Unsaved> { @saver.finish(@app.version.value) }
 
 pub fn Workspace.show(edit self) {
   // Only `retest` runs the examples, and it saves the bench first.
@@ -74,8 +37,7 @@ pub fn Workspace.show(edit self) {
   ui.with_size((columns, rows) => {
     with Saving = edit @saver { view.show(edit @app) }
     if ui.is_pressed(:char('r')) { @reload() }
-    @set_aside.retain(work => work.version.bench != @app.report.bench)
-    if @saver.file.status is :failed(_) and ui.every("save", retry_delay) {
+    if @saver.should_retry() and ui.every("save", retry_delay) {
       @saver.try_to_save(@app.version.value)
     }
 
@@ -87,30 +49,29 @@ pub fn Workspace.show(edit self) {
 }
 
 fn Workspace.warnings(self) -> List<Run> {
-  var warnings = List<Run>()
-  if not @set_aside.is_empty() {
-    warnings.push(Run {
-      text: "A reload replaced unsaved edits. Undo brings them back, or quitting prints them.",
-      style: look.doubtful,
-    })
-  }
-
-  if @is_file_missing() {
-    warnings.push(Run {
-      text: "The file is missing. An edit saves it, or q prints it.",
-      style: look.bad,
-    })
-  }
-
-  if @saver.file.status is :failed(save) {
-    warnings.push(Run { text: "Not saved: {save.reason}. (r reloads the file.)", style: look.bad })
-  }
-
+  var warnings = @saver.risks().map(risk => warning_of(risk))
   if @load_problem is some(problem) {
     warnings.push(Run { text: "Not loaded: {problem}", style: look.bad })
   }
 
   warnings
+}
+
+fn warning_of(risk: Risk) -> Run {
+  match risk {
+    :set_aside => Run {
+      text: "A reload replaced unsaved edits. Undo brings them back, or quitting prints them.",
+      style: look.doubtful,
+    }
+    :file_missing => Run {
+      text: "The file is missing. An edit saves it, or q prints it.",
+      style: look.bad,
+    }
+    :save_failed(reason) => Run {
+      text: "Not saved: {reason}. (r reloads the file.)",
+      style: look.bad,
+    }
+  }
 }
 
 // Returns its height. It's never cut short to make room for a warning.
@@ -130,21 +91,14 @@ fn show_warnings(warnings: [Run], columns: Size, max_rows: Size) {
   }
 }
 
-// Loading is a change like any other, so undo brings back whatever it replaced.
+// A reload joins the edits that can be undone, although undoing it asks first.
 fn Workspace.reload(edit self) {
-  was_saved = @saver.file.is_saved(@app.version.value)
-  text: Text? = if @is_file_missing() { @text() } else { none }
-  is_loaded = @saver.file.reload(@app.version.value) catch problem {
+  found = @saver.reload(@app.version) catch problem {
     @load_problem = problem.message
     return
   }
 
   @load_problem = none
-  if not is_loaded { return }
-  if not was_saved {
-    @set_aside.push(Frozen.of(SetAside { version: @app.version, text }))
-  }
-
-  loaded = copy @saver.file.saved
+  loaded = found else return
   with Saving = edit @saver { @app.change(:reload, version => version = loaded) }
 }
