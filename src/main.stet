@@ -7,6 +7,7 @@ import screen_io { ScreenIo }
 import system
 import terminal
 import extra/term_ui as ui
+import ./view
 import ./workspace { Workspace }
 
 // Tests a Turing machine on example tapes. Both are kept in FILE, which needn't exist yet.
@@ -22,7 +23,7 @@ const time_to_stop = 5s
 fn run_on_screen(edit workspace: Workspace) -> u8 {
   (ending, received) = terminal.full_screen(time_to_stop, screen => with ScreenIo = screen.io() {
     ui.run(edit workspace, (edit draft, edit provider) => with ui.View = edit provider {
-      draft.show()
+      view.show(edit draft)
     })
   })
 

@@ -5,6 +5,7 @@ import extra/term_ui as ui
 import extra/tui { Frame }
 import ./app { App }
 import ./bench { Bench }
+import ./view
 import ./workspace { Workspace }
 
 with Fs, Disk, FileInfo, FileControl = FakeDisk.new()
@@ -59,7 +60,7 @@ pub fn Student.app(self) -> read App { @workspace.app }
 pub fn Student.bench(self) -> Bench { @workspace.app.report.bench }
 
 pub fn Student.frame(edit self) -> Frame {
-  @session.render((edit provider) => with ui.View = edit provider { @workspace.show() })
+  @session.render((edit provider) => with ui.View = edit provider { view.show(edit @workspace) })
 }
 
 // Spaces and line breaks are cut down to one space, so that it doesn't matter where text wraps.

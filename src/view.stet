@@ -1,14 +1,20 @@
 // What the screen shows, and what each key does.
 import extra/term_ui as ui
-import ./app { App, Panel }
+import ./app { App, Panel, Saving }
 import ./coverage_view
 import ./examples_view
 import ./goals_view
 import ./look
 import ./prompt { hint, title }
 import ./replay_view
+import ./report { Report }
 import ./room { Room }
 import ./table_view
+import ./undo_question
+import ./warnings_view
+import ./workspace { Workspace }
+
+const retry_delay = 5s
 
 const help = """
   Anywhere    l step limit   u undo   r reload the file   q quit
@@ -38,13 +44,28 @@ const help = """
 // This runs again after every key or timer, so change the state only inside a handler, such as
 // `if ui.is_pressed(…)` or `if ui.every(…)`. Only the selection is copied from the widgets each
 // time.
-pub fn show(edit app: App) {
+pub fn show(edit workspace: Workspace) {
+  // Only `retest` runs the examples, and it saves the bench first.
+  claim never uses Report.of except [App.retest]
+  claim never uses Report.revised except [App.retest]
+
+  ui.with_size((columns, rows) => {
+    with Saving = edit workspace.saver { current_screen(edit workspace.app) }
+    if ui.is_pressed(:char('r')) { workspace.reload() }
+    if workspace.saver.should_retry() and ui.every("save", retry_delay) { workspace.retry_save() }
+
+    question_rows = if workspace.app.asks_to_undo { undo_question.show(columns) } else { 0 }
+    warnings_view.show(edit workspace, columns, rows, question_rows)
+  })
+}
+
+fn current_screen(edit app: App) {
   // A dialog takes the focus, but the panel behind it stays.
   if Panel.all.first_where(panel => ui.has_focus(panel.name)) is some(panel) {
     app.selected.panel = panel
   }
 
-  if app.asks_to_undo { take_answer(edit app) }
+  if app.asks_to_undo { undo_question.take_answer(edit app) }
 
   ui.with_size((columns, rows) => {
     room = Room { columns, rows, focused: app.selected.panel }
@@ -65,16 +86,6 @@ pub fn show(edit app: App) {
 
   prompt_dialog(edit app)
   if app.shows_help { help_dialog(edit app) }
-}
-
-// The workspace shows the question, so that it covers no warning and no selected row.
-fn take_answer(edit app: App) {
-  ui.intercept_keys(event => {
-    if event is :key(:char('c'), :ctrl) { return false }
-    app.asks_to_undo = false
-    if event is :key(:char('y'), :plain) { app.undo() }
-    true
-  })
 }
 
 fn shared_keys(edit app: App) {
