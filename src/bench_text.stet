@@ -6,6 +6,12 @@ import ./outcome { StepLimit }
 
 pub data BadLine { number: Int, message: Text }
 
+// The kinds of line, in the order that a save writes them. Each is named after its first word.
+pub type Kind = start | limit | rule | example | goal | tapes
+
+// Returns none for a comment, an empty line or a mistake.
+pub fn kind_of(line: Str) -> Kind? { Kind.from_name(try line.words().first()) }
+
 pub fn lines(text: Str) -> List<Str> { text.trim_prefix("\u{feff}").lines() }
 
 const indent = ascii_set(" \t")
@@ -13,9 +19,7 @@ const indent = ascii_set(" \t")
 // Only a whole line can be a comment, since `#` is also a symbol.
 pub fn is_comment(line: Str) -> Bool { line.get(line.skip(0, indent)) is some('#') }
 
-pub fn has_start_line(text: Str) -> Bool {
-  lines(text).any(line => line.words().first() == "start")
-}
+pub fn has_start_line(text: Str) -> Bool { lines(text).any(line => kind_of(line) == :start) }
 
 // With no `start` line, the machine starts in the state of the first rule.
 fn implied_start(machine: Machine) -> State {
@@ -26,17 +30,50 @@ pub fn needs_start_line(bench: Bench) -> Bool {
   bench.machine.start != implied_start(bench.machine)
 }
 
+// What follows the first word, in each of the bench's lines of this kind.
+pub fn entries(bench: Bench, kind: Kind) -> List<Text> {
+  match kind {
+    :start => [bench.machine.start]
+    :limit => ["{bench.step_limit}"]
+    :rule => bench.machine.rules.map(rule => notation.rule_text(rule))
+    :example => bench.examples.map(example => notation.example_text(example))
+    :goal => bench.goals.map(goal => notation.goal_text(goal))
+    :tapes => if bench.tapes is some(tapes) { [notation.tape_set_text(tapes)] } else { [] }
+  }
+}
+
+fn opens_section(bench: Bench, kind: Kind) -> Bool {
+  match kind {
+    :rule | :example => true
+    :goal => not bench.goals.is_empty() or bench.tapes is not none
+    :start | :limit | :tapes => false
+  }
+}
+
+pub fn write_line(edit file: Text, kind: Kind, entry: Str) { file.add("{kind.name} {entry}\n") }
+
+// The standard layout, which has an empty line between sections. `write` adds the lines of one
+// kind to the file, with anything that goes among them.
+pub fn lay_out(bench: Bench, keeps_start: Bool, write: fn(edit Text, Kind, [Text])) -> Text {
+  var file = "", section_start: Size = 0
+  for kind in Kind.all {
+    if opens_section(bench, kind) {
+      // A comment may have brought its own empty line.
+      if not file.bytes[section_start..].ends_with("\n\n") { file.add("\n") }
+      section_start = file.size
+    }
+
+    is_left_out = kind is :start and not keeps_start and not needs_start_line(bench)
+    write(edit file, kind, if is_left_out { [] } else { entries(bench, kind) })
+  }
+
+  file
+}
+
 pub fn format(bench: Bench, keeps_start: Bool = true) -> Text {
-  var text = ""
-  if keeps_start or needs_start_line(bench) { text.add("start {bench.machine.start}\n") }
-  text.add("limit {bench.step_limit}\n\n")
-  for rule in bench.machine.rules { text.add("rule {notation.rule_text(rule)}\n") }
-  text.add("\n")
-  for example in bench.examples { text.add("example {notation.example_text(example)}\n") }
-  if not bench.goals.is_empty() or bench.tapes is not none { text.add("\n") }
-  for goal in bench.goals { text.add("goal {notation.goal_text(goal)}\n") }
-  if bench.tapes is some(tapes) { text.add("tapes {notation.tape_set_text(tapes)}\n") }
-  text
+  lay_out(bench, keeps_start, (edit file, kind, present) => {
+    for entry in present { write_line(edit file, kind, entry) }
+  })
 }
 
 pub fn parse(text: Str) -> Bench {
@@ -63,8 +100,9 @@ fn Draft.add_line(edit self, line: Str) {
   words = line.words().list()
   if words.is_empty() { return }
   rest = words[1..].join(" ")
-  match words {
-    ["rule", ..] => {
+  has_one_value = words.size == 2
+  match kind_of(line) {
+    some(:rule) => {
       rule = notation.parse_rule(rest)
       if @bench.machine.find(rule.state, rule.reads) is not none {
         fail Mistake { message: "There's already a rule for {rule.state} {rule.reads}." }
@@ -72,13 +110,13 @@ fn Draft.add_line(edit self, line: Str) {
 
       @bench.machine.set(rule)
     }
-    ["example", ..] => @bench.examples.push(notation.parse_example(rest))
-    ["goal", ..] => @bench.goals.push(notation.parse_goal(rest))
-    ["tapes", ..] if @bench.tapes is none => @bench.tapes = notation.parse_tape_set(rest)
-    ["start", state] if @start is none => @start = notation.parse_working_state(state)
-    ["limit", steps] if @limit is none => @limit = notation.parse_step_limit(steps)
-    ["start" | "limit", _] | ["tapes", ..] => fail Mistake {
-      message: "There's already a {words[0]} line.",
+    some(:example) => @bench.examples.push(notation.parse_example(rest))
+    some(:goal) => @bench.goals.push(notation.parse_goal(rest))
+    some(:tapes) if @bench.tapes is none => @bench.tapes = notation.parse_tape_set(rest)
+    some(:start) if has_one_value and @start is none => @start = notation.parse_working_state(rest)
+    some(:limit) if has_one_value and @limit is none => @limit = notation.parse_step_limit(rest)
+    some(kind) if has_one_value or kind is :tapes => fail Mistake {
+      message: "There's already a {kind.name} line.",
     }
     else => fail Mistake {
       message: "Expected start STATE, limit STEPS, a rule, an example, a goal or tapes. "

@@ -75,3 +75,16 @@ test "# is still a symbol, and a state's name" {
   text = "start #\nlimit 10000\n\nrule # # -> # R #a\n\nexample # -> halt #\n"
   expect format(parse(text)) == text
 }
+
+test "a setting that's repeated is told from one that's badly written" {
+  (line, start) = each(
+    ("start b", "There's already a start line."),
+    ("limit 2", "There's already a limit line."),
+    ("tapes", "There's already a tapes line."),
+    ("start b c", "Expected start"),
+    ("limit", "Expected start"),
+    ("milk 2", "Expected start"),
+  )
+  message = format(parse("start a\nlimit 1\ntapes a 1\n{line}")) catch bad { bad.message }
+  expect message.starts_with(start)
+}

@@ -1,12 +1,15 @@
 // The comments in a bench's file, and where they go when it's written again. They're no part of a
 // Bench, so nothing that runs or judges a machine can see them, and undo can't lose one.
-import ./bench_text { is_comment }
-import ./version { LineId, Version }
+import ./bench_text { Kind, is_comment }
+import ./version { Version }
 
 // `version` has a place for every line that a comment goes with.
 pub type Comments { all: List<Comment>, version: Version }
 
 data Comment { place: Place, text: Text }
+
+// `number` is the one that the version's Order gives the line.
+data LineId { kind: Kind, number: Size }
 
 type Place = top | above(LineId) | below(LineId) | bottom
 
@@ -19,7 +22,7 @@ fn read_comments(file: Str, version: Version) -> List<Comment> {
   lines = bench_text.lines(file)
   var comments = List<Comment>(), run = List<Str>(), previous: LineId? = none
   var is_opening = true
-  for index, id in version.identify(lines) {
+  for index, id in identify(lines, version) {
     if is_comment(lines[index]) {
       run.push(lines[index])
       continue
@@ -35,6 +38,17 @@ fn read_comments(file: Str, version: Version) -> List<Comment> {
   }
 
   comments + run.map(text => Comment { place: if is_opening { :top } else { :bottom }, text })
+}
+
+// Says which of the version's lines each is. A comment or an empty line is none.
+fn identify(lines: [Str], version: Version) -> List<LineId?> {
+  var counts = Map<Kind, Size>()
+  lines.map(line => {
+    kind = try bench_text.kind_of(line)
+    index = counts.get(kind) else 0
+    counts[kind] = index + 1
+    LineId { kind, number: version.order_of(kind).present[index] }
+  })
 }
 
 // Where the comments between two lines belong. A line that's empty has no id.
@@ -67,8 +81,11 @@ pub fn Comments.reread(self, file: Str, version: Version) -> Comments {
 fn Comments.in_order(self, version: Version) -> List<Comment> {
   runs = @all.group_by(comment => comment.place)
   var places: List<Place> = [:top]
-  for section in version.sections() {
-    for id in section { places.extend([:above(id), :below(id)]) }
+  for kind in Kind.all {
+    for number in version.order_of(kind).all {
+      id = LineId { kind, number }
+      places.extend([:above(id), :below(id)])
+    }
   }
 
   (places + [:bottom]).flat_map(place => copy runs.get(place) else [])
@@ -78,33 +95,24 @@ fn text_of(comments: [Comment]) -> Text { comments.map(comment => "{comment.text
 
 // The bench in the standard layout, with these comments.
 pub fn Comments.text_for(self, version: Version, keeps_start: Bool) -> Text {
-  standard = bench_text.format(version.bench, keeps_start)
-  if @all.is_empty() { return standard }
+  if @all.is_empty() { return bench_text.format(version.bench, keeps_start) }
 
   runs = @all.group_by(comment => comment.place)
-  lines = standard.lines()
-  ids = version.identify(lines)
-  var file = text_of(runs.get(:top) else []), next: Size = 0
-  for section in version.with_rest_of(@version).sections() {
-    var text = ""
-    for id in section {
-      if runs.get(:above(id)) is some(run) { text.add(text_of(run)) }
-      if next < lines.size and ids[next] == id {
-        text.add("{lines[next]}\n")
-        next += 1
+  whole = version.with_rest_of(@version)
+  body = bench_text.lay_out(version.bench, keeps_start, (edit file, kind, entries) => {
+    order = whole.order_of(kind)
+    indexes = order.indexes()
+    for number in order.all {
+      id = LineId { kind, number }
+      if runs.get(:above(id)) is some(run) { file.add(text_of(run)) }
+      if indexes[number] is some(index) and entries.get(index) is some(entry) {
+        bench_text.write_line(edit file, kind, entry)
       }
 
       // The empty line is what ties these to the line above.
-      if runs.get(:below(id)) is some(run) { text.add("{text_of(run)}\n") }
+      if runs.get(:below(id)) is some(run) { file.add("{text_of(run)}\n") }
     }
+  })
 
-    if lines.get(next) == "" {
-      if not text.ends_with("\n\n") { text.add("\n") }
-      next += 1
-    }
-
-    file.add(text)
-  }
-
-  file + text_of(runs.get(:bottom) else [])
+  text_of(runs.get(:top) else []) + body + text_of(runs.get(:bottom) else [])
 }

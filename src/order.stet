@@ -29,6 +29,13 @@ pub fn Order.move_to_end(edit self, index: Size) {
   @present.push(@present.remove(index))
 }
 
+// For each number, where its line is in the bench's list, or none if it's deleted.
+pub fn Order.indexes(self) -> List<Size?> {
+  var indexes: List<Size?> = List.filled(@all.size, none)
+  for index, number in @present { indexes[number] = index }
+  indexes
+}
+
 fn Order.place_of(self, index: Size) -> Size {
   @all.find(@present[index]) else panic("each line that's present has a place")
 }

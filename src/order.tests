@@ -8,6 +8,7 @@ test "a deleted line keeps its place while the others move, and its number isn't
   order.move_to_end(0)
   order.add()
   expect order.present == [0, 3, 2, 4] and order.all == [1, 0, 3, 2, 4]
+  expect order.indexes() == [0, none, 2, 1, 3]
 }
 
 fn lines(words: Str) -> List<Text> { words.words().map(word => word.replace(">", " -> ")) }

@@ -1,11 +1,10 @@
 // A bench, and which of its lines is which. Every edit says what it does to them, so that a comment
 // can follow its line without a guess.
 import ./bench { Bench }
-import ./bench_text { is_comment }
+import ./bench_text { Kind, entries }
 import ./example { Example }
 import ./goal { Goal }
 import ./machine { Rule, State }
-import ./notation
 import ./order { Order }
 import ./outcome { StepLimit }
 import ./report { Slot }
@@ -18,8 +17,6 @@ pub type Version { pub readonly bench: Bench, rules: Order, examples: Order, goa
   claim @goals.present.size == @bench.goals.size
 
 pub Version is Equal
-
-pub type LineId = start | limit | rule(Size) | example(Size) | goal(Size) | tapes
 
 pub fn Version.new(take bench: Bench) -> Version {
   claim result.bench == bench
@@ -99,35 +96,16 @@ pub fn Version.swap_goals(edit self, one: Size, other: Size) {
   @goals.swap(one, other)
 }
 
-// Says which line each is, in a file that holds this bench. A comment or an empty line is none.
-pub fn Version.identify(self, lines: [Str]) -> List<LineId?> {
-  var counts = Map<Text, Size>()
-  lines.map(line => {
-    kind = try line.words().first()
-    if is_comment(line) { return none }
-    index = counts.get(kind) else 0
-    counts[kind] = index + 1
-    match kind {
-      "start" => :start
-      "limit" => :limit
-      "rule" => :rule(@rules.present[index])
-      "example" => :example(@examples.present[index])
-      "goal" => :goal(@goals.present[index])
-      "tapes" => :tapes
-      else => panic("a bench's file has no other lines")
-    }
-  })
-}
+// A setting has one place, whether or not its line is written.
+const setting_order = Order.new(1)
 
-// Every line that has a place, whether or not it's there now. The standard layout has an empty line
-// between each section and the next.
-pub fn Version.sections(self) -> List<List<LineId>> {
-  [
-    [:start, :limit],
-    @rules.all.map(number => LineId.rule(number)),
-    @examples.all.map(number => LineId.example(number)),
-    @goals.all.map(number => LineId.goal(number)) + [:tapes],
-  ]
+pub fn Version.order_of(self, kind: Kind) -> read Order {
+  match kind {
+    :rule => @rules
+    :example => @examples
+    :goal => @goals
+    :start | :limit | :tapes => setting_order
+  }
 }
 
 // The places of deleted lines don't count.
@@ -156,18 +134,8 @@ pub fn Version.rewritten(self, bench: Bench) -> Version {
 
   Version {
     bench,
-    rules: @rules.rewritten(rule_texts(@bench), rule_texts(bench)),
-    examples: @examples.rewritten(example_texts(@bench), example_texts(bench)),
-    goals: @goals.rewritten(goal_texts(@bench), goal_texts(bench)),
+    rules: @rules.rewritten(entries(@bench, :rule), entries(bench, :rule)),
+    examples: @examples.rewritten(entries(@bench, :example), entries(bench, :example)),
+    goals: @goals.rewritten(entries(@bench, :goal), entries(bench, :goal)),
   }
 }
-
-fn rule_texts(bench: Bench) -> List<Text> {
-  bench.machine.rules.map(rule => notation.rule_text(rule))
-}
-
-fn example_texts(bench: Bench) -> List<Text> {
-  bench.examples.map(example => notation.example_text(example))
-}
-
-fn goal_texts(bench: Bench) -> List<Text> { bench.goals.map(goal => notation.goal_text(goal)) }
