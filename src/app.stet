@@ -122,7 +122,10 @@ pub fn App.undo(edit self) {
     identical(self, old self)
   }
 
-  if @past.pop() is some(change) { @retest(change.before.with_rest_of(@version.value)) }
+  change = @past.pop() else return
+
+  // A line that the change added may have been given a comment since.
+  @retest(change.before.keeping_places_of(@version.value))
 }
 
 fn App.retest(edit self, take version: Version) {

@@ -99,11 +99,17 @@ pub fn BenchFile.reload(edit self, shown: Version) -> Bool {
   }
 
   bench = parse(text)
-  if @versions_with(bench, shown).first() is some(oldest) {
-    @saved = if shown.bench == bench { shown } else { oldest.with_rest_of(shown) }
+  versions = @versions_with(bench, shown)
+
+  // A bench that isn't known is one that an editor has made from what was saved.
+  origin = if shown.bench == bench { shown } else { versions.first() else @saved }
+
+  // Undo can bring back the lines of edits that the file never had.
+  earlier = origin.keeping_places_of(shown)
+  if not versions.is_empty() {
+    @saved = earlier
     @extras = @extras.reread(text, @saved)
   } else {
-    earlier = @saved.with_rest_of(shown)
     @saved = earlier.rewritten(bench)
     @extras = Extras.of(text, @saved)
   }

@@ -61,7 +61,7 @@ fn place_of(is_heading: Bool, previous: LineId?, next: LineId?) -> Place? {
 // Takes the comments that `file` has now. A deleted line's comment reads as a neighbor's, so each
 // run of comments that's still as it was written keeps the places that it had.
 pub fn Comments.reread(self, file: Str, version: Version) -> Comments {
-  whole = version.with_rest_of(@version)
+  whole = @with_places(version)
   as_meant = @in_order(whole)
   as_read = read_comments(@text_for(whole, bench_text.has_start_line(file)), whole)
   var written = Map<Place, List<Comment>>()
@@ -77,6 +77,9 @@ pub fn Comments.reread(self, file: Str, version: Version) -> Comments {
 
   Comments { all, version: whole }
 }
+
+// A comment's line may be newer than `version`, which then needs a place for it.
+fn Comments.with_places(self, version: Version) -> Version { version.keeping_places_of(@version) }
 
 fn Comments.in_order(self, version: Version) -> List<Comment> {
   runs = @all.group_by(comment => comment.place)
@@ -98,7 +101,7 @@ pub fn Comments.text_for(self, version: Version, keeps_start: Bool) -> Text {
   if @all.is_empty() { return bench_text.format(version.bench, keeps_start) }
 
   runs = @all.group_by(comment => comment.place)
-  whole = version.with_rest_of(@version)
+  whole = @with_places(version)
   body = bench_text.lay_out(version.bench, keeps_start, (edit file, kind, entries) => {
     order = whole.order_of(kind)
     indexes = order.indexes()

@@ -41,7 +41,7 @@ fn Order.place_of(self, index: Size) -> Size {
 }
 
 // Each line that only `other` knows counts as deleted, just after the line that it follows there.
-pub fn Order.with_rest_of(self, other: Order) -> Order {
+pub fn Order.keeping_places_of(self, other: Order) -> Order {
   known = Set.of(@all)
   var followers = Map<Size?, List<Size>>(), previous: Size? = none
   for number in other.all {
@@ -69,7 +69,7 @@ pub fn Order.rewritten(self, before: [Text], after: [Text]) -> Order {
     if origin is none { unused += 1 }
   }
 
-  Order { present: numbers, all: numbers }.with_rest_of(self)
+  Order { present: numbers, all: numbers }.keeping_places_of(self)
 }
 
 // A line comes from one that's the same, or else from one that's the same up to its arrow, or else

@@ -33,7 +33,7 @@ test "through any edits, reloads and undos, each number has one place, in the or
       0 if count > 0 => order.remove(rng.below(count))
       1 if count > 0 => order.swap(rng.below(count), rng.below(count))
       2 if count > 0 => order.move_to_end(rng.below(count))
-      3 => order = past[rng.below(past.size)].with_rest_of(order)
+      3 => order = past[rng.below(past.size)].keeping_places_of(order)
       4 => {
         before = List.filled_by(count, _ => "{rng.below(3)} -> {rng.below(2)}")
         after = List.filled_by(rng.below(6), _ => "{rng.below(4)} -> {rng.below(2)}")

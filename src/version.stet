@@ -116,15 +116,16 @@ pub fn Version.has_same_lines(self, other: Version) -> Bool {
     and @goals.present == other.goals.present
 }
 
-// The same version, with a place for each line that only `other` has had.
-pub fn Version.with_rest_of(self, other: Version) -> Version {
+// The same version, where each line that only `other` has had counts as deleted. So that line's
+// comment still has a place, and its number is never given to a new line.
+pub fn Version.keeping_places_of(self, other: Version) -> Version {
   claim result.bench == @bench
 
   Version {
     bench: @bench,
-    rules: @rules.with_rest_of(other.rules),
-    examples: @examples.with_rest_of(other.examples),
-    goals: @goals.with_rest_of(other.goals),
+    rules: @rules.keeping_places_of(other.rules),
+    examples: @examples.keeping_places_of(other.examples),
+    goals: @goals.keeping_places_of(other.goals),
   }
 }
 
