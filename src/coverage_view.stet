@@ -1,6 +1,7 @@
 // The lists of missing and unused rules.
 import extra/term_ui as ui
 import ./app { App }
+import ./listing { Cell, Listing }
 import ./look
 import ./notation
 import ./report { Report, Slot }
@@ -54,15 +55,10 @@ fn unused_rules(edit app: App, room: Room, height: ui.Length) {
   is_tight = not room.is_narrow() and room.columns / 2 < title.size + 4
   width: ui.Length = if is_tight { :fixed(title.size + 4) } else { :fill }
   ui.panel(title, width: room.share([:unused], width), padding: (1, 0), () => {
-    var is_seen = false
-    ui.with_size(height: height, (_, rows) => {
-      var legible = List<Size>()
-      app.selected.unused = ui.list("unused", count, app.selected.unused, row => {
-        rule = app.report.bench.machine.rules[app.report.unused[row]]
-        if room.item_label(notation.rule_text(rule), look.doubtful) { legible.push(row) }
-      })
-
-      is_seen = rows > 0 and legible.has(app.selected.unused)
+    list = Listing { name: "unused", count, height }
+    is_seen = list.show(room, edit app.selected.unused, (row, _) => {
+      rule = app.report.bench.machine.rules[app.report.unused[row]]
+      Cell { text: notation.rule_text(rule), style: look.doubtful }
     })
 
     index = app.report.unused.get(app.selected.unused) else return

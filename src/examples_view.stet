@@ -1,6 +1,8 @@
 // The list of examples, and how each one did.
 import extra/term_ui as ui
 import ./app { App }
+import ./example { Example, Verdict }
+import ./listing { Cell, Listing }
 import ./look
 import ./notation
 import ./report { Report }
@@ -17,19 +19,9 @@ pub const columns = [
 pub fn show(edit app: App, room: Room) {
   height = room.share([:examples], :fill)
   ui.panel(title(app.report.value), height: height, padding: (1, 0), () => {
-    var is_seen = false
-    ui.with_size((_, rows) => {
-      var legible = List<Size>()
-      app.selected.example = ui.table_list(
-        "examples",
-        columns,
-        app.report.outcomes.size,
-        app.selected.example,
-        (row, column) => cell(app.report.value, row, column, room, edit legible),
-      )
-
-      // The headings take the first row.
-      is_seen = rows > 1 and legible.has(app.selected.example)
+    list = Listing { name: "examples", count: app.report.outcomes.size, columns, key_column: 1 }
+    is_seen = list.show(room, edit app.selected.example, (row, column) => {
+      example_cell(app.report.value, row, column)
     })
 
     index = app.selected.example
@@ -50,17 +42,35 @@ fn title(report: Report) -> Text {
   "Examples: {score} (step limit {report.bench.step_limit.with_commas()})"
 }
 
-fn cell(report: Report, row: Size, column: Size, room: Room, edit legible: List<Size>) {
+fn example_cell(report: Report, row: Size, column: Size) -> Cell {
   example = report.bench.examples[row]
   outcome = report.outcomes[row]
+  cell(
+    column,
+    example,
+    outcome.steps,
+    () => report.verdict(row),
+    () => look.result_text(example, outcome),
+  )
+}
+
+// A cell under `columns`. The verdict and the result can each take a walk over a long tape, so
+// they're only worked out for their own columns.
+pub fn cell(
+  column: Size,
+  example: Example,
+  steps: Size,
+  judge: fn() -> Verdict,
+  got: fn() -> Text,
+) -> Cell {
   match column {
     0 => {
-      verdict = report.verdict(row)
-      ui.label(look.verdict_text(verdict), style: look.verdict_style(verdict))
+      verdict = judge()
+      Cell { text: look.verdict_text(verdict), style: look.verdict_style(verdict) }
     }
-    1 => if room.item_label(notation.tape_text(example.input)) { legible.push(row) }
-    2 => ui.label(notation.expectation_text(example.expected))
-    3 => ui.label(look.result_text(example, outcome))
-    else => ui.label(outcome.steps.with_commas(), align: :right)
+    1 => Cell { text: notation.tape_text(example.input) }
+    2 => Cell { text: notation.expectation_text(example.expected) }
+    3 => Cell { text: got() }
+    else => Cell { text: steps.with_commas(), align: :right }
   }
 }

@@ -4,10 +4,11 @@ import extra/tui { Run }
 import ./app { App }
 import ./bench { Bench }
 import ./examples_view
+import ./listing { Cell, Listing }
 import ./look
 import ./notation
 import ./room { Room }
-import ./trial { Finding }
+import ./trial { Trial }
 
 // Tapes are tried in turns, between which the keys are read.
 const turn_time = 30ms
@@ -82,18 +83,9 @@ fn goals(edit app: App, room: Room) {
   // The borders and the headings take three rows.
   height = room.share([:goals], :fixed(min(max(count, 1), room.rows / 3) + 3))
   ui.panel(goals_title(app.report.bench), height: height, padding: (1, 0), () => {
-    var is_seen = false
-    ui.with_size((_, rows) => {
-      var legible = List<Size>()
-      app.selected.goal = ui.table_list(
-        "goals",
-        goal_columns,
-        count,
-        app.selected.goal,
-        (row, column) => goal_cell(app, row, column, room, edit legible),
-      )
-
-      is_seen = rows > 1 and legible.has(app.selected.goal)
+    list = Listing { name: "goals", count, columns: goal_columns }
+    is_seen = list.show(room, edit app.selected.goal, (row, column) => {
+      goal_cell(app.report.bench, app.trial, row, column)
     })
 
     index = app.selected.goal
@@ -110,12 +102,10 @@ fn goals_title(bench: Bench) -> Text {
   "Goals (tapes {notation.tape_set_text(tapes)})"
 }
 
-fn goal_cell(app: App, row: Size, column: Size, room: Room, edit legible: List<Size>) {
-  if column == 0 {
-    if room.item_label(notation.goal_text(app.report.bench.goals[row])) { legible.push(row) }
-  } else if app.trial is some(trial) {
-    ui.label(trial.by_goal[row].with_commas(), align: :right)
-  }
+fn goal_cell(bench: Bench, trial: Trial?, row: Size, column: Size) -> Cell {
+  if column == 0 { return Cell { text: notation.goal_text(bench.goals[row]) } }
+  counts = trial?.by_goal else return Cell { text: "" }
+  Cell { text: counts[row].with_commas(), align: :right }
 }
 
 fn counterexamples(edit app: App, room: Room) {
@@ -130,20 +120,15 @@ fn counterexamples(edit app: App, room: Room) {
       examples_view.columns,
       listed.size,
       app.selected.counterexample,
-      (row, column) => counterexample_cell(listed[row].value, column),
+      (row, column) => {
+        found = listed[row]
+        examples_view
+          .cell(column, found.example, found.steps, () => found.verdict, () => found.got)
+          .show()
+      },
     )
 
     finding = listed.get(app.selected.counterexample) else return
     if ui.is_pressed(:enter, help: "open") { app.open_counterexample(copy finding.example) }
   })
-}
-
-fn counterexample_cell(finding: Finding, column: Size) {
-  match column {
-    0 => ui.label(look.verdict_text(finding.verdict), style: look.verdict_style(finding.verdict))
-    1 => ui.label(notation.tape_text(finding.example.input))
-    2 => ui.label(notation.expectation_text(finding.example.expected))
-    3 => ui.label(finding.got)
-    else => ui.label(finding.steps.with_commas(), align: :right)
-  }
 }

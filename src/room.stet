@@ -1,6 +1,5 @@
 // How the overview and the goals' screen make do with a small window.
 import extra/term_ui as ui
-import extra/tui { Style }
 import ./app { Panel }
 
 // A border, headings, one row and a border.
@@ -29,20 +28,4 @@ pub fn Room.spare_rows(self) -> Size { Size.of(@rows - min_panel_rows) else @row
 // size, so that Tab reaches it.
 pub fn Room.share(self, panels: [Panel], usual: ui.Length) -> ui.Length {
   if not @is_short() { usual } else if panels.has(@focused) { :fill } else { :fixed(0) }
-}
-
-// A label for the text that tells a list's item from the others. Returns whether it's legible.
-pub fn Room.item_label(self, text: Str, style: Style = Style {}) -> Bool {
-  if not @is_narrow() {
-    ui.label(text, style: style)
-    return true
-  }
-
-  var is_whole = false
-  ui.with_size(height: :fixed(1), (columns, _) => {
-    ui.label(text, style: style)
-    is_whole = tui.display_width(text) <= columns
-  })
-
-  is_whole
 }
