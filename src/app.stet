@@ -2,11 +2,11 @@
 import ./bench { Bench }
 import ./example { Example }
 import ./goal { Goal }
-import ./machine { Rule }
-import ./notation { Mistake }
+import ./machine { Rule, Slot }
+import ./notation
 import ./prompt { Prompt, Topic }
 import ./replay { Replay }
-import ./report { Report, Slot }
+import ./report { Report }
 import ./trial { Plan, Trial, is_trial_of }
 import ./version { Version }
 
@@ -251,10 +251,7 @@ fn App.put_rule(edit self, edited: Slot?, rule: Rule) {
   }
 
   slot = Slot.of(rule)
-  if edited != slot and @report.bench.machine.find(slot.state, slot.symbol) is not none {
-    fail Mistake { message: "There's already a rule for {slot.state} {slot.symbol}." }
-  }
-
+  if edited != slot { notation.check_empty(@report.bench.machine, slot) }
   @change(version => version.put_rule(edited, rule))
   @put_cursor(slot)
 }

@@ -1,6 +1,6 @@
 // A bench as the text of its file, which has a line for each setting, rule, example and goal.
 import ./bench { Bench }
-import ./machine { Machine, State }
+import ./machine { Machine, Slot, State }
 import ./notation { Mistake }
 import ./outcome { StepLimit }
 
@@ -104,10 +104,7 @@ fn Draft.add_line(edit self, line: Str) {
   match kind_of(line) {
     some(:rule) => {
       rule = notation.parse_rule(rest)
-      if @bench.machine.find(rule.state, rule.reads) is not none {
-        fail Mistake { message: "There's already a rule for {rule.state} {rule.reads}." }
-      }
-
+      notation.check_empty(@bench.machine, Slot.of(rule))
       @bench.machine.set(rule)
     }
     some(:example) => @bench.examples.push(notation.parse_example(rest))

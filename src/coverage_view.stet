@@ -3,8 +3,9 @@ import extra/term_ui as ui
 import ./app { App }
 import ./listing { Cell, Listing }
 import ./look
+import ./machine { Slot }
 import ./notation
-import ./report { Report, Slot }
+import ./report { Report }
 import ./room { Room }
 
 pub fn show(edit app: App, room: Room, max_rows: Size) {
@@ -29,10 +30,11 @@ fn missing_rules(edit app: App, room: Room, height: ui.Length) {
 }
 
 fn missing_rule(report: Report, slot: Slot) {
+  place = notation.slot_text(slot)
   stuck = report.needed_by(slot)
-  if stuck == 0 { return ui.label("{slot.state} {slot.symbol}") }
+  if stuck == 0 { return ui.label(place) }
   examples = stuck.with_noun("example", "examples")
-  ui.label("{slot.state} {slot.symbol}  needed by {examples}", style: look.bad)
+  ui.label("{place}  needed by {examples}", style: look.bad)
 }
 
 fn unused_title(report: Report) -> Str {

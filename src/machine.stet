@@ -23,6 +23,11 @@ pub fn Rule.applies(self, state: Str, symbol: Symbol) -> Bool {
   @reads == symbol and @state == state
 }
 
+// A place in the table, where one rule can go.
+pub data Slot { state: State, symbol: Symbol }
+
+pub fn Slot.of(rule: Rule) -> Slot { Slot { state: rule.state, symbol: rule.reads } }
+
 pub type Machine { pub start: State, pub readonly rules: List<Rule> }
   // The machine never has a choice of rules.
   claim every i, one in @rules {
@@ -33,8 +38,16 @@ pub type Machine { pub start: State, pub readonly rules: List<Rule> }
 
 pub fn Machine.new(start: Str) -> Machine { Machine { start, rules: [] } }
 
-// Returns the index of the rule for this state and symbol.
-pub fn Machine.find(self, state: Str, symbol: Symbol) -> Size? {
+// Returns the index of the rule in this slot.
+pub fn Machine.find(self, slot: Slot) -> Size? {
+  claim if result is some(index) { index < @rules.size }
+  claim every index, rule in @rules { (result == some(index)) == (Slot.of(rule) == slot) }
+
+  @rule_for(slot.state, slot.symbol)
+}
+
+// The same search for a run, which can't afford to copy its state's name into a Slot at each step.
+pub fn Machine.rule_for(self, state: Str, symbol: Symbol) -> Size? {
   claim if result is some(index) { index < @rules.size }
   claim every index, rule in @rules {
     (result == some(index)) == (rule.state == state and rule.reads == symbol)
@@ -51,17 +64,17 @@ pub fn Machine.set(edit self, rule: Rule) {
       == (other == rule or ((old @rules).has(other) and not other.applies(rule.state, rule.reads)))
   }
 
-  match @find(rule.state, rule.reads) {
+  match @rule_for(rule.state, rule.reads) {
     some(index) => @rules[index] = rule
     none => @rules.push(rule)
   }
 }
 
-pub fn Machine.remove(edit self, state: Str, symbol: Symbol) {
+pub fn Machine.remove(edit self, slot: Slot) {
   claim @start == old @start
   claim every rule: Rule {
-    @rules.has(rule) == ((old @rules).has(rule) and not rule.applies(state, symbol))
+    @rules.has(rule) == ((old @rules).has(rule) and Slot.of(rule) != slot)
   }
 
-  if @find(state, symbol) is some(index) { @rules.remove(index) }
+  if @find(slot) is some(index) { @rules.remove(index) }
 }

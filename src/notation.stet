@@ -3,7 +3,7 @@ import unicode
 import extra/tui
 import ./example { Example, Expectation }
 import ./goal { Goal, Letter, Part, Target, max_letters }
-import ./machine { Rule, State, Stop, is_final }
+import ./machine { Machine, Rule, Slot, State, Stop, is_final }
 import ./outcome { StepLimit, max_step_limit }
 import ./tape { Move, Symbol, blank }
 import ./tape_set { Length, TapeSet, max_length, max_tapes }
@@ -26,6 +26,17 @@ pub fn parse_rule(text: Str) -> Rule {
 }
 
 pub fn rule_text(rule: Rule) -> Text { "{rule.state} {rule.reads} -> {action_text(rule)}" }
+
+pub fn slot_text(slot: Slot) -> Text { "{slot.state} {slot.symbol}" }
+
+// A rule may not take another's place, which would lose that one.
+pub fn check_empty(machine: Machine, slot: Slot) {
+  claim fails == (machine.find(slot) is not none)
+
+  if machine.find(slot) is not none {
+    fail Mistake { message: "There's already a rule for {slot_text(slot)}." }
+  }
+}
 
 pub fn action_text(rule: Rule) -> Text { "{rule.writes} {rule.move.letter} {rule.next}" }
 

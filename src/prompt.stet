@@ -1,7 +1,7 @@
 // A line that the student is typing, and what it's for.
 import ./bench { Bench }
+import ./machine { Slot }
 import ./notation
-import ./report { Slot }
 
 // A rule, an example or a goal that's new has no place yet.
 pub type Topic = rule(Slot?) | example(Size?) | goal(Size?) | tapes | step_limit
@@ -11,9 +11,9 @@ pub data Prompt { topic: Topic, text: Text, mistake: Text = "" }
 // The line starts out as what's there now.
 pub fn Prompt.new(take topic: Topic, bench: Bench) -> Prompt {
   text: Text = match topic {
-    :rule(some(slot)) => match bench.machine.find(slot.state, slot.symbol) {
+    :rule(some(slot)) => match bench.machine.find(slot) {
       some(index) => notation.rule_text(bench.machine.rules[index])
-      none => "{slot.state} {slot.symbol} -> "
+      none => "{notation.slot_text(slot)} -> "
     }
     :example(some(index)) => notation.example_text(bench.examples[index])
     :goal(some(index)) => notation.goal_text(bench.goals[index])

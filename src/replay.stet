@@ -1,5 +1,6 @@
 // An example that's been opened, to step through its run.
-import ./report { Report, Slot }
+import ./machine { Slot }
+import ./report { Report }
 import ./run { Run }
 import ./strip { Strip }
 import ./tape { Span }

@@ -2,15 +2,10 @@
 import ./bench { Bench, stays_in_table }
 import ./cycle { Time }
 import ./example { Example, Verdict }
-import ./machine { Machine, Rule, State, is_final }
+import ./machine { Machine, Slot, State, is_final }
 import ./outcome { Outcome }
 import ./setup { Setup, stays_stopped }
 import ./tape { Symbol }
-
-// A place in the table, where one rule can go.
-pub data Slot { state: State, symbol: Symbol }
-
-pub fn Slot.of(rule: Rule) -> Slot { Slot { state: rule.state, symbol: rule.reads } }
 
 pub type Report {
   pub readonly bench: Bench,
@@ -191,7 +186,8 @@ fn empty_slots(machine: Machine, states: [State], symbols: [Symbol]) -> List<Slo
               or (slot.state == state and symbols[..column].has(slot.symbol))))
       }
 
-      if machine.find(state, symbol) is none { slots.push(Slot { state, symbol }) }
+      place = Slot { state, symbol }
+      if machine.find(place) is none { slots.push(place) }
     }
   }
 

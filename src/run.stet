@@ -39,7 +39,7 @@ pub fn Run.state(self) -> Str { last_state(@setup, @history) }
 pub fn Run.active_rule(self) -> Size? {
   claim result == @setup.rule_after(@steps())
 
-  @setup.machine.find(@state(), @tape.under_head)
+  @setup.machine.rule_for(@state(), @tape.under_head)
 }
 
 // Returns false if no rule applies.

@@ -4,9 +4,9 @@ import system { FakeDisk }
 import extra/term_ui as ui
 import extra/tui { Frame }
 import ./look
+import ./machine { Slot }
 import ./notation
 import ./plain_goal { random_goal }
-import ./report { Slot }
 import ./screen
 import ./student {
   Student, clear_line, down, end, escape, home, increment, left, page_down, page_up, palindrome,
@@ -197,7 +197,7 @@ fn Student.shows_selection(edit self, panel: Str) -> Bool? {
   match panel {
     "table" => {
       slot = app.cursor()
-      index = machine.find(slot.state, slot.symbol)
+      index = machine.find(slot)
         else return shows_place(frame, slot, "·") or shows_place(frame, slot, "missing")
       shows_place(frame, slot, notation.action_text(machine.rules[index]))
     }
@@ -259,7 +259,7 @@ test "in a window of any size, d only deletes what's on the screen" {
 
     before = copy student.app()
     slot = before.cursor()
-    has_rule = before.report.bench.machine.find(slot.state, slot.symbol) is not none
+    has_rule = before.report.bench.machine.find(slot) is not none
     can_delete = panels[focus] != "missing" and (panels[focus] != "table" or has_rule)
     student.press("d")
     has_deleted = student.bench() != before.report.bench

@@ -4,8 +4,9 @@ import extra/term_ui as ui
 import extra/tui { Frame, Style }
 import ./app { App, Selection }
 import ./look
+import ./machine { Slot }
 import ./notation
-import ./report { Report, Slot }
+import ./report { Report }
 import ./room { Room }
 
 const gap = 2
@@ -52,7 +53,7 @@ fn shows_cursor(frame: Frame, app: App, room: Room) -> Bool {
 
   // The last column is for the arrows.
   (name_width, left, width) = measure(frame, app.report.value)
-  (text, _) = slot_text(app.report.value, app.cursor())
+  (text, _) = contents(app.report.value, app.cursor())
   tui.display_width(app.cursor().state) <= name_width
     and tui.display_width(text) <= min(width, frame.columns - 1 - left)
 }
@@ -72,7 +73,7 @@ fn draw(edit frame: Frame, report: Report, selected: Selection, has_focus: Bool)
     if state == report.bench.machine.start { frame.put(0, y + 1, "▸", look.strong) }
     frame.put(2, y + 1, tui.truncate(state, name_width), look.strong)
     for x in 0..columns {
-      (text, style) = slot_text(report, Slot { state, symbol: report.symbols[first_column + x] })
+      (text, style) = contents(report, Slot { state, symbol: report.symbols[first_column + x] })
       is_selected =
         has_focus and (first_row + y, first_column + x) == (selected.row, selected.column)
       padded = unicode.pad_end(tui.truncate(text, width), width)
@@ -88,9 +89,9 @@ fn draw(edit frame: Frame, report: Report, selected: Selection, has_focus: Bool)
   if first_row + rows < report.states.size { frame.put(right, rows, "↓", look.muted) }
 }
 
-fn slot_text(report: Report, slot: Slot) -> (Text, Style) {
+fn contents(report: Report, slot: Slot) -> (Text, Style) {
   machine = report.bench.machine
-  if machine.find(slot.state, slot.symbol) is some(index) {
+  if machine.find(slot) is some(index) {
     style = if report.unused.has(index) { look.doubtful } else { look.plain }
     return (notation.action_text(machine.rules[index]), style)
   }

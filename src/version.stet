@@ -4,10 +4,9 @@ import ./bench { Bench }
 import ./bench_text { Kind, entries }
 import ./example { Example }
 import ./goal { Goal }
-import ./machine { Rule, State }
+import ./machine { Rule, Slot, State }
 import ./order { Order }
 import ./outcome { StepLimit }
-import ./report { Slot }
 import ./tape_set { TapeSet }
 
 pub type Version { pub readonly bench: Bench, rules: Order, examples: Order, goals: Order }
@@ -38,16 +37,16 @@ pub fn Version.set_tapes(edit self, tapes: TapeSet) { @bench.tapes = tapes }
 // A rule that's moved from the slot `edited` to an empty one becomes the last, and is still the
 // same line.
 pub fn Version.put_rule(edit self, edited: Slot?, rule: Rule) {
-  claim if edited == Slot.of(rule) or (old @bench.machine).find(rule.state, rule.reads) is none {
+  claim if edited == Slot.of(rule) or (old @bench.machine).find(Slot.of(rule)) is none {
     every other: Rule {
       @bench.machine.rules.has(other)
         == (other == rule or ((old @bench.machine.rules).has(other) and Slot.of(other) != edited))
     }
   }
 
-  if @bench.machine.find(rule.state, rule.reads) is none {
-    if edited is some(slot) and @bench.machine.find(slot.state, slot.symbol) is some(index) {
-      @bench.machine.remove(slot.state, slot.symbol)
+  if @bench.machine.find(Slot.of(rule)) is none {
+    if edited is some(slot) and @bench.machine.find(slot) is some(index) {
+      @bench.machine.remove(slot)
       @rules.move_to_end(index)
     } else {
       @rules.add()
@@ -58,8 +57,8 @@ pub fn Version.put_rule(edit self, edited: Slot?, rule: Rule) {
 }
 
 pub fn Version.remove_rule(edit self, slot: Slot) {
-  index = @bench.machine.find(slot.state, slot.symbol) else return
-  @bench.machine.remove(slot.state, slot.symbol)
+  index = @bench.machine.find(slot) else return
+  @bench.machine.remove(slot)
   @rules.remove(index)
 }
 
