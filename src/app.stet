@@ -26,8 +26,6 @@ pub type App {
   pub replay: Replay? = none,
   // While the goals' screen is open, this is the overview's panel to go back to.
   pub goals_opened_from: Panel? = none,
-  // After a long turn, the trial rests so that the keys can catch up.
-  pub rests_until: MonotonicTime? = none,
   pub shows_help: Bool = false,
   pub asks_to_undo: Bool = false,
 }
@@ -156,6 +154,8 @@ fn App.retest(edit self, take version: Version) {
     replay.go_to(step)
   }
 }
+
+pub fn App.shows_goals(self) -> Bool { @replay is none and @goals_opened_from is not none }
 
 pub fn App.is_trying(self) -> Bool { @trial is some(trial) and not trial.is_done() }
 

@@ -10,22 +10,12 @@ import ./notation
 import ./room { Room }
 import ./trial { Trial }
 
-// Tapes are tried in turns, between which the keys are read.
-const turn_time = 30ms
-
-// A key isn't drawn until any turn that's due has ended, and Esc takes 50 ms more to tell from Alt.
-// Without a rest, a key could wait for three slow tapes.
-const long_turn = 80ms
-const rest_time = 80ms
-
 const goal_columns = [
   ui.TableColumn { title: "Goal", width: :fill },
   ui.TableColumn { title: "Decides", width: :fixed(7), align: :right },
 ]
 
 pub fn show(edit app: App, room: Room) {
-  if app.is_trying() and ui.every("trial", 1ms) { take_turn(edit app) }
-
   line = status(app)
   ui.column(height: :fixed(status_rows(app, room)), () => ui.text(line.text, style: line.style))
   goals(edit app, room)
@@ -34,16 +24,6 @@ pub fn show(edit app: App, room: Room) {
   if ui.is_pressed(:escape, help: "close") and app.goals_opened_from.take() is some(panel) {
     ui.focus(panel.name)
   }
-}
-
-fn take_turn(edit app: App) {
-  start = Clock.monotonic()
-  if app.rests_until is some(time) and start < time { return }
-  app.try_next_tape()
-  while app.is_trying() and Clock.monotonic() - start < turn_time { app.try_next_tape() }
-
-  end = Clock.monotonic()
-  if end - start >= long_turn { app.rests_until = end + rest_time }
 }
 
 pub fn status_rows(app: App, room: Room) -> Size {

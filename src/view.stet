@@ -49,6 +49,11 @@ pub fn show(edit workspace: Workspace) {
   claim never uses Report.of except [App.retest]
   claim never uses Report.revised except [App.retest]
 
+  // Tapes are only tried while their screen is showing.
+  if workspace.app.shows_goals() and workspace.app.is_trying() and ui.every("trial", 1ms) {
+    workspace.continue_trial()
+  }
+
   ui.with_size((columns, rows) => {
     with Saving = edit workspace.saver { current_screen(edit workspace.app) }
     if ui.is_pressed(:char('r')) { workspace.reload() }
@@ -72,7 +77,7 @@ fn current_screen(edit app: App) {
     var key_rows = room.spare_rows()
     if app.replay is not none {
       replay_view.show(edit app)
-    } else if app.goals_opened_from is not none {
+    } else if app.shows_goals() {
       goals_view.show(edit app, room)
       key_rows -= goals_view.status_rows(app, room)
     } else {
