@@ -1,5 +1,6 @@
 // An example tape, and whether a run on it ended as the student expected.
-import ./machine { Stop }
+import ./cycle { Cycle }
+import ./machine { Slot, Stop }
 import ./outcome { Outcome }
 import ./tape { Symbol, Tape }
 
@@ -10,6 +11,23 @@ pub type Expectation =
 pub data Example { input: List<Symbol>, expected: Expectation }
 
 pub type Verdict = passed | failed | undecided
+
+// How a run ended, with only what's needed to compare it with what the example expects.
+pub type Got =
+  | stopped(Stop, List<Symbol>?)  // It has the final tape if that matters.
+  | stuck(Slot)
+  | endless(Cycle)
+  | undecided
+
+pub fn Example.got(self, outcome: Outcome) -> Got {
+  match outcome.ending {
+    :stopped(stop) if @expected is :stops(_, some(_)) => :stopped(stop, outcome.tape.contents())
+    :stopped(stop) => :stopped(stop, none)
+    :stuck => :stuck(Slot { state: outcome.state, symbol: outcome.tape.under_head })
+    :endless(cycle) => :endless(cycle)
+    :undecided => :undecided
+  }
+}
 
 // Final tapes are compared without the blanks around them, wherever they are and wherever the head
 // is.

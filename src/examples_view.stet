@@ -50,7 +50,7 @@ fn example_cell(report: Report, row: Size, column: Size) -> Cell {
     example,
     outcome.steps,
     () => report.verdict(row),
-    () => look.result_text(example, outcome),
+    () => look.got_text(example.got(outcome)),
   )
 }
 

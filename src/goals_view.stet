@@ -8,7 +8,7 @@ import ./listing { Cell, Listing }
 import ./look
 import ./notation
 import ./room { Room }
-import ./trial { Trial }
+import ./trial { Finding, Trial }
 
 const goal_columns = [
   ui.TableColumn { title: "Goal", width: :fill },
@@ -100,15 +100,20 @@ fn counterexamples(edit app: App, room: Room) {
       examples_view.columns,
       listed.size,
       app.selected.counterexample,
-      (row, column) => {
-        found = listed[row]
-        examples_view
-          .cell(column, found.example, found.steps, () => found.verdict, () => found.got)
-          .show()
-      },
+      (row, column) => finding_cell(listed[row].value, column).show(),
     )
 
     finding = listed.get(app.selected.counterexample) else return
     if ui.is_pressed(:enter, help: "open") { app.open_counterexample(copy finding.example) }
   })
+}
+
+fn finding_cell(finding: Finding, column: Size) -> Cell {
+  examples_view.cell(
+    column,
+    finding.example,
+    finding.steps,
+    () => finding.verdict,
+    () => look.got_text(finding.got),
+  )
 }

@@ -1,7 +1,7 @@
 // The styles and words that the screens share.
 import extra/tui { Color, Style }
 import ./cycle { Cycle }
-import ./example { Example, Verdict }
+import ./example { Example, Got, Verdict }
 import ./notation
 import ./outcome { Outcome }
 import ./report { Report }
@@ -43,12 +43,11 @@ pub table verdict_text(verdict: Verdict) -> Str {
 }
 
 // How a run ended, in a form that's easy to compare with what the example expects.
-pub fn result_text(example: Example, outcome: Outcome) -> Text {
-  match outcome.ending {
-    :stopped(stop) if example.expected is :stops(_, some(_)) =>
-      "{stop.name} {notation.tape_text(outcome.tape.contents())}"
-    :stopped(stop) => "{stop.name}"
-    :stuck => "stuck at {outcome.state} {outcome.tape.under_head}"
+pub fn got_text(got: Got) -> Text {
+  match got {
+    :stopped(stop, some(tape)) => "{stop.name} {notation.tape_text(tape)}"
+    :stopped(stop, none) => "{stop.name}"
+    :stuck(slot) => "stuck at {notation.slot_text(slot)}"
     :endless(cycle) => if cycle.shift == 0 { "endless: repeats" } else { "endless: marches" }
     :undecided => "step limit reached"
   }

@@ -1,8 +1,7 @@
 // Tries a bench's tapes against its goals, one tape at a time.
 import ./bench { Bench }
-import ./example { Example, Verdict }
+import ./example { Example, Got, Verdict }
 import ./goal { Goal }
-import ./look
 import ./machine { Machine }
 import ./outcome { Outcome, StepLimit }
 import ./setup { Setup }
@@ -21,14 +20,14 @@ pub fn Plan.of(bench: Bench) -> Plan? {
   Plan { machine: bench.machine, step_limit: bench.step_limit, goals: bench.goals, tapes }
 }
 
-// How the tape with this number did against the goal that decided it. The outcome is only kept in
-// words, since its tape may have a million cells.
+// How the tape with this number did against the goal that decided it. The whole outcome isn't kept,
+// since its tape may have a million cells.
 pub data Finding {
   number: Size,
   goal: Size,
   example: Example,
   verdict: Verdict,
-  got: Text,
+  got: Got,
   steps: Size,
 }
 
@@ -61,7 +60,7 @@ fn Plan.judge(self, number: Size) -> Finding? {
       number,
       goal: index,
       verdict: example.verdict(outcome),
-      got: look.result_text(example, outcome),
+      got: example.got(outcome),
       steps: outcome.steps,
       example,
     }

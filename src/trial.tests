@@ -1,6 +1,7 @@
 import random
 import ./bench_text
 import ./helpers { random_setup }
+import ./look
 import ./notation
 import ./plain_goal { plain_example, plain_tapes, random_goal }
 import ./report { Report }
@@ -28,7 +29,7 @@ test "the increment sample fails on the tapes that are all ones" {
   expect trial.counts() == [31, 26, 4, 0, 1]
   expect trial.lines()
     == ["1 -> halt 10", "11 -> halt 100", "111 -> halt 1000", "1111 -> halt 10000"]
-  expect trial.listed.all(finding => finding.got == "stuck at carry _")
+  expect trial.listed.all(finding => look.got_text(finding.got) == "stuck at carry _")
 }
 
 test "a goal that fits several ways has its first part as short as possible" {
@@ -66,7 +67,7 @@ fn expect_same_as_examples(take bench: Bench, tapes: [Text]) {
   report = Report.of(bench)
   rows = List.filled_by(bench.examples.size, index => {
     (example, outcome) = (bench.examples[index], report.outcomes[index])
-    (report.verdict(index), example, look.result_text(example, outcome), outcome.steps)
+    (report.verdict(index), example, example.got(outcome), outcome.steps)
   })
 
   passed = rows.count(row => row.0 is :passed)
