@@ -10,7 +10,7 @@ Run these commands in the project's folder. They build the program, and open a c
     cp samples/increment.tm tmp/mine.tm
     tmp/main tmp/mine.tm
 
-The screen says that 2 of 3 examples pass. Press Tab, Down, Down and Enter to open the one that fails.
+The screen says that 2 of 3 examples pass. Press Tab, Down, Down and Enter to open the one that fails. In a window of 80 columns and 18 rows, it looks like this:
 
     ╭ ✗ fail: 111 -> halt 1000 ────────────────────────────────────────────────────╮
     │ It got stuck after 7 steps: there's no rule for carry reading _.             │
