@@ -57,6 +57,11 @@ pub fn Version.put_rule(edit self, edited: Slot?, rule: Rule) {
 }
 
 pub fn Version.remove_rule(edit self, slot: Slot) {
+  claim every rule: Rule {
+    @bench.machine.rules.has(rule)
+      == ((old @bench.machine.rules).has(rule) and Slot.of(rule) != slot)
+  }
+
   index = @bench.machine.find(slot) else return
   @bench.machine.remove(slot)
   @rules.remove(index)
